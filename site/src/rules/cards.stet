@@ -1,0 +1,44 @@
+// What the player sees of an animal. A card leaves most hidden copies open, so that many sets of
+// genes can fit it.
+import ./genes { Allele, Couple, Gene, Pair, PerGene, Sex }
+
+// What is known of one gene. It's `unseen` if the puzzle doesn't use that gene.
+pub type Clue = unseen | shows(Allele) | both(stronger: Allele, weaker: Allele)
+
+pub data Card { name: Text, sex: Sex, clues: PerGene<Clue> }
+
+// What anyone can tell by looking. Papers also give away the copy that's hidden.
+pub fn Clue.of(gene: Gene, pair: Pair, has_papers: Bool) -> Clue {
+  claim result.allows(pair)
+
+  if has_papers or gene.blends() {
+    :both(pair.stronger(), pair.weaker())
+  } else {
+    :shows(pair.stronger())
+  }
+}
+
+pub fn Clue.allows(self, pair: Pair) -> Bool {
+  match self {
+    :unseen => true
+    :shows(stronger) => pair.stronger() == stronger
+    :both(stronger, weaker) => pair.stronger() == stronger and pair.weaker() == weaker
+  }
+}
+
+pub fn Card.allows(self, gene: Gene, pair: Pair) -> Bool {
+  pair.suits(gene, @sex) and @clues.at(gene).allows(pair)
+}
+
+// Every pair that this animal might have, judging by its card alone.
+pub fn Card.pairs(self, gene: Gene) -> List<Pair> {
+  claim every pair: Pair { result.has(pair) == @allows(gene, pair) }
+
+  gene.pairs(@sex).filter(pair => @clues.at(gene).allows(pair))
+}
+
+pub fn Card.could_be_born_to(self, gene: Gene, couple: Couple) -> Bool {
+  claim result == any kit: Pair { couple.can_have(kit) and @allows(gene, kit) }
+
+  couple.square().any(kit => @allows(gene, kit))
+}
