@@ -1,4 +1,5 @@
 // Short ways to write animals in tests.
+import ./album { Generation, Parents }
 import ./cards { Card, Clue }
 import ./genes { Allele, Sex, per_gene }
 
@@ -30,3 +31,10 @@ pub fn buck(name: Str, words: Str) -> Card { card(name, :buck, words) }
 fn allele(name: Str) -> Allele {
   Allele.from_name(name) else panic("no allele is called {name}")
 }
+
+// A generation whose line goes on through the mother.
+pub fn family(mother: Card, father: Card, litter: [Card]) -> Generation {
+  Generation { parents: Parents { mother, father }, litter, line: :doe }
+}
+
+pub fn unmet(line: Sex) -> Generation { Generation { parents: none, litter: [], line } }

@@ -1,0 +1,46 @@
+// The family album holds everything that the player has seen, with the youngest generation first
+// and the founders last. This file says what it means for genes to explain it.
+import ./cards { Card }
+import ./genes { Couple, Gene, Pair, PerGene, Sex }
+
+pub data Parents { mother: Card, father: Card }
+
+// Two parents and their kits. The parent whose sex is `line` is the heir, who is one more kit of
+// the next older generation, and the other is a mate from outside the family. Until the player gets
+// here, there are no parents and the litter is empty.
+pub data Generation { parents: Parents?, litter: List<Card>, line: Sex }
+
+// The real genes of every couple in an album, in the same order.
+pub type Pedigree = PerGene<List<Couple>>
+
+pub fn Parents.of(self, sex: Sex) -> read Card {
+  if sex == :doe { @mother } else { @father }
+}
+
+// Whether this generation's parent of that sex could have this pair.
+pub fn Generation.allows(self, gene: Gene, sex: Sex, pair: Pair) -> Bool {
+  pair.suits(gene, sex) and (@parents is not some(parents) or parents.of(sex).allows(gene, pair))
+}
+
+// Whether a couple with these genes would look like the parents, and could have the whole litter.
+pub fn Generation.fits(self, gene: Gene, couple: Couple) -> Bool {
+  @allows(gene, :doe, couple.mother)
+    and @allows(gene, :buck, couple.father)
+    and @litter.all(kit => kit.could_be_born_to(gene, couple))
+}
+
+// Whether these couples explain one gene of the album's youngest generations, one couple for each.
+pub fn explains_youngest(couples: [Couple], album: [Generation], gene: Gene) -> Bool {
+  couples.size <= album.size
+    and every at in 0..couples.size { album[at].fits(gene, couples[at]) }
+    and every at in 1..couples.size {
+      couples[at].can_have(couples[at - 1].parent(album[at - 1].line))
+    }
+}
+
+// Whether this pedigree, bred forward from its founders, could have given everything in the album.
+pub fn explains(pedigree: Pedigree, album: [Generation]) -> Bool {
+  Gene.all.all(gene => {
+    pedigree.at(gene).size == album.size and explains_youngest(pedigree.at(gene), album, gene)
+  })
+}
