@@ -44,3 +44,9 @@ pub fn explains(pedigree: Pedigree, album: [Generation]) -> Bool {
     pedigree.at(gene).size == album.size and explains_youngest(pedigree.at(gene), album, gene)
   })
 }
+
+// The parent in generation `at` who was born into the family, once they've been met.
+pub fn heir(album: [Generation], at: Int) -> Card? {
+  generation = try album.get(at)
+  (try generation.parents).of(generation.line)
+}

@@ -1,0 +1,95 @@
+// Every trait that shows is a debt, which the parents have to pay with a copy of the gene.
+import ./album { Generation, explains_youngest }
+import ./cards { Card }
+import ./genes { Allele, Couple, Gene, Pair, Sex }
+import ./solver
+
+// What's known of an animal's two copies: the one that shows, and what the other could be.
+pub data Copies { stronger: Allele, weaker: List<Allele> }
+
+pub type Debt =
+  | from_both(Allele)
+  | from_either(Allele)
+  | from_mother(Allele)
+  | one_from_each(Allele, others: List<Allele>)
+
+// One line of the ledger: a debt, and the kits that it's owed to.
+pub data Entry { debt: Debt, kits: List<Text> }
+
+// Sums up some pairs that look alike.
+pub fn Copies.of(pairs: [Pair]) -> Copies {
+  require not pairs.is_empty()
+  claim every pair in pairs { result.weaker.has(pair.weaker()) }
+
+  Copies {
+    stronger: pairs[0].stronger(),
+    weaker: Allele.all.filter(allele => pairs.any(pair => pair.weaker() == allele)),
+  }
+}
+
+pub fn Copies.on(card: Card, gene: Gene) -> Copies { Copies.of(card.pairs(gene)) }
+
+// What a parent's copies have to be, given all of their descendants.
+pub fn Copies.owed(album: [Generation], gene: Gene, at: Size, sex: Sex) -> Copies {
+  // No explanation of the album ever goes against what this has told the player.
+  claim every strand: List<Couple> {
+    if at < strand.size and explains_youngest(strand, album, gene) {
+      result.weaker.has(strand[at].parent(sex).weaker())
+    }
+  }
+
+  couples = solver.couples(album, gene, at)
+  prove every strand: List<Couple> {
+    if at < strand.size and explains_youngest(strand, album, gene) { couples.has(strand[at]) }
+  } by {
+    solver.none_is_missed(strand, album, gene, at)
+  }
+
+  Copies.of(solver.pairs_of(sex, couples))
+}
+
+// Whether nothing is known of the second copy, beyond that it doesn't outrank the first.
+pub fn Copies.is_open(self) -> Bool { @weaker.size > 1 and @weaker.has(@stronger) }
+
+// The debt that a kit with these copies leaves to its parents.
+pub fn Copies.debt(self) -> Debt {
+  claim every couple: Couple {
+    every kit: Pair {
+      is_such_a_kit =
+        kit.from_mother != :y and kit.stronger() == @stronger and @weaker.has(kit.weaker())
+      if is_such_a_kit and couple.can_have(kit) { result.is_paid_by(couple) }
+    }
+  }
+
+  if @weaker == [@stronger] { return :from_both(@stronger) }
+  if @weaker == [:y] { return :from_mother(@stronger) }
+  if @is_open() { return :from_either(@stronger) }
+  :one_from_each(@stronger, @weaker)
+}
+
+spec fn Debt.is_paid_by(self, couple: Couple) -> Bool {
+  (mother, father) = (couple.mother, couple.father)
+  match self {
+    :from_both(allele) => mother.has(allele) and father.has(allele)
+    :from_either(allele) => mother.has(allele) or father.has(allele)
+    :from_mother(allele) => mother.has(allele)
+    :one_from_each(allele, others) => any other in others {
+      (mother.has(allele) and father.has(other)) or (mother.has(other) and father.has(allele))
+    }
+  }
+}
+
+// Lists what some named kits are owed for one gene, with each debt once.
+pub fn ledger(kits: [(Text, Copies)]) -> List<Entry> {
+  var entries = List<Entry>()
+  for (name, copies) in kits {
+    debt = copies.debt()
+    if entries.find_where(entry => entry.debt == debt) is some(at) {
+      entries[at].kits.push(name)
+    } else {
+      entries.push(Entry { debt, kits: [name] })
+    }
+  }
+
+  entries
+}
