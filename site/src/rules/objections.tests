@@ -1,0 +1,53 @@
+import ./samples { buck, doe, family, unmet }
+import ./words
+
+fn said(album: [Generation], at: Size = 0) -> List<Text> {
+  objections(album, at, Gene.all).map(words.objection)
+}
+
+test "a pair that could be the parents meets no objection" {
+  expect said([family(doe("Ada", "spotted"), buck("Bo", "plain"), [doe("Pip", "plain")])]) == []
+}
+
+test "each gene at fault has its own objection" {
+  mother = doe("Ada", "plain hornless")
+  father = buck("Bo", "plain hornless/hornless")
+  expect said([family(mother, father, [doe("Pip", "spotted horned")])]) == [
+    "Pip is spotted, so one parent has to pass on spotted. Neither of these two can.",
+    "Pip is horned, so her father has to pass on horned. Bo can only give hornless.",
+  ]
+}
+
+test "a son's ears are blamed on his mother, and a daughter's can be on her father" {
+  (mother, father) = (doe("Ada", "lop"), buck("Bo", "perky"))
+  expect said([family(mother, father, [buck("Rue", "perky")])])
+    == ["Rue is perky-eared, so his mother has to pass on perky. Ada can only give lop."]
+  expect said([family(mother, father, [doe("Pip", "lop")])])
+    == ["Pip is lop-eared, so her father has to pass on lop. Bo can only give perky."]
+}
+
+test "a hidden debt is named when looks alone would do" {
+  parents = family(doe("Ada", "ink"), buck("Bo", "snow"), [doe("Pip", "honey")])
+  album = [parents, family(doe("Cleo", "ink"), buck("Dan", "snow"), [])]
+  expect said(album, at: 1) == [
+    "Ada is ink but owes her descendants a hidden honey, so her father has to pass on ink or honey. "
+      + "Dan can only give snow.",
+  ]
+  expect objections(album, 1, [:coat])[0].reason.is_subtle()
+}
+
+test "a litter can be too varied for one pair" {
+  kits = [doe("Pip", "ink"), doe("Quill", "rust"), doe("Rue", "honey")]
+  album = [family(doe("Ada", "ink"), buck("Bo", "honey"), kits)]
+  expect objections(album, 0, [:coat]) == [Objection { gene: :coat, reason: :too_varied }]
+}
+
+test "the founders are blamed for what they can't hand down" {
+  parents = family(doe("Ada", "hornless"), buck("Bo", "horned"), [doe("Pip", "horned")])
+  founders = family(doe("Eve", "hornless/hornless"), buck("Adam", "hornless/hornless"), [])
+  expect said([parents, founders]) == [
+    "Ada would be the founders' daughter, and would have to be hornless, hiding horned. "
+      + "The founders can't hand that down.",
+  ]
+  expect said([parents, unmet(:doe), founders]) == []
+}

@@ -1,0 +1,86 @@
+// Puts genes, debts and objections into sentences.
+import ./cards { Card, Clue }
+import ./debts { Copies, Debt }
+import ./genes { Allele, Gene, Sex }
+import ./objections { Kit, Objection }
+
+// Joins words as in "ink, rust or honey".
+pub fn listed(words: [Text], joiner: Str) -> Text {
+  last = words.last() else return ""
+  if words.size == 1 { last } else { "{words[..words.size - 1].join(", ")} {joiner} {last}" }
+}
+
+pub fn any_of(alleles: [Allele]) -> Text { listed(alleles.map(allele => "{allele.name}"), "or") }
+
+pub fn parent(sex: Sex) -> Str {
+  if sex == :doe { "mother" } else { "father" }
+}
+
+fn their(sex: Sex) -> Str {
+  if sex == :doe { "her" } else { "his" }
+}
+
+// How one gene makes an animal look, or none if the puzzle doesn't use it.
+pub fn look(clue: Clue) -> Text? {
+  match clue {
+    :unseen => none
+    :both(:curly, :straight) => "wavy"
+    :shows(allele) | :both(allele, _) => {
+      if allele.gene == :ears { "{allele.name}-eared" } else { "{allele.name}" }
+    }
+  }
+}
+
+pub fn looks(card: Card) -> List<Text> { Gene.all.filter_map(gene => look(card.clues.at(gene))) }
+
+// Says in words what a gene's two beads show.
+pub fn copies(known: Copies) -> Text {
+  first = known.stronger.name
+  if known.is_open() { return "{first}, and may hide {any_of(known.weaker[1..])}" }
+  if known.weaker == [known.stronger] { return "pure {first}" }
+  if known.weaker == [:y] { return "{first}, his only copy" }
+  if known.stronger.gene.blends() { return "wavy, from curly and straight" }
+  "{first}, hiding {any_of(known.weaker)}"
+}
+
+pub fn debt(owed: Debt) -> Text {
+  match owed {
+    :from_both(allele) => "{allele.name} from both"
+    :from_either(allele) => "{allele.name} from either"
+    :from_mother(allele) => "{allele.name} from the mother"
+    :one_from_each(allele, others) => "{allele.name} from one, {any_of(others)} from the other"
+  }
+}
+
+pub fn objection(found: Objection) -> Text {
+  gene = found.gene
+  match found.reason {
+    :cannot_give(kit, giver, needs, gives) => {
+      "{about(kit, gene)}, so {their(kit.card.sex)} {parent(giver.sex)} has to pass on {any_of(needs)}. "
+        + "{giver.name} can only give {any_of(gives)}."
+    }
+    :neither_has(kit, needs) => {
+      "{about(kit, gene)}, so one parent has to pass on {any_of(needs)}. Neither of these two can."
+    }
+    :too_varied => {
+      "They could have any one of these kits, but not all of them. "
+        + "Each parent has only two copies to share out."
+    }
+    :founders(heir, needs, distance) => {
+      child = if heir.sex == :doe { "daughter" } else { "son" }
+      kin = if distance == 1 { "{child}" } else { "grand{child}" }
+      "{heir.name} would be the founders' {kin}, and would have to be {needed(needs)}. "
+        + "The founders can't hand that down."
+    }
+  }
+}
+
+fn about(kit: Kit, gene: Gene) -> Text {
+  shown = look(kit.card.clues.at(gene)) else panic("an unused gene can't be at fault")
+  if kit.hides.is_empty() { return "{kit.card.name} is {shown}" }
+  "{kit.card.name} is {shown} but owes {their(kit.card.sex)} descendants a hidden {any_of(kit.hides)}"
+}
+
+fn needed(needs: Copies) -> Text {
+  if needs.is_open() or needs.weaker == [:y] { "{needs.stronger.name}" } else { copies(needs) }
+}
