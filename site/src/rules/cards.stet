@@ -1,6 +1,7 @@
 // What the player sees of an animal. A card leaves most hidden copies open, so that many sets of
 // genes can fit it.
-import ./genes { Allele, Couple, Gene, Pair, PerGene, Sex }
+import ./genes { Allele, Couple, Gene, Pair, PerGene, Sex, per_gene }
+import ./levels { Level }
 
 // What is known of one gene. It's `unseen` if the puzzle doesn't use that gene.
 pub type Clue = unseen | shows(Allele) | both(stronger: Allele, weaker: Allele)
@@ -24,6 +25,18 @@ pub fn Clue.allows(self, pair: Pair) -> Bool {
     :shows(stronger) => pair.stronger() == stronger
     :both(stronger, weaker) => pair.stronger() == stronger and pair.weaker() == weaker
   }
+}
+
+// The card of an animal with these genes, whose papers cover the genes in `papers`.
+pub fn Card.of(name: Str, sex: Sex, genome: PerGene<Pair>, level: Level, papers: [Gene]) -> Card {
+  claim result.sex == sex
+  claim every gene: Gene { result.clues.at(gene).allows(genome.at(gene)) }
+
+  clues = per_gene(gene => {
+    if level.uses(gene) { Clue.of(gene, genome.at(gene), papers.has(gene)) } else { Clue.unseen }
+  })
+
+  Card { name, sex, clues }
 }
 
 pub fn Card.allows(self, gene: Gene, pair: Pair) -> Bool {

@@ -1,4 +1,5 @@
 // The five genes of a yesterling, and how they pass from parents to a kit.
+import random { Rng }
 import ./lists { combine }
 
 pub type Sex = doe | buck
@@ -119,6 +120,19 @@ pub fn Couple.square(self) -> List<Pair> {
     Pair { from_mother: @mother.from_father, from_father: @father.from_mother },
     Pair { from_mother: @mother.from_father, from_father: @father.from_father },
   ]
+}
+
+// The pair of a kit of this sex, by a toss of a coin for each parent.
+pub fn Couple.conceive(self, gene: Gene, sex: Sex, edit rng: Rng) -> Pair {
+  proved require @mother.suits(gene, :doe) and @father.suits(gene, :buck)
+  claim @can_have(result) and result.suits(gene, sex)
+
+  // The X or the Y that a father gives is what makes the kit's sex.
+  gives_first = if gene == :ears { sex == :doe } else { rng.chance(0.5) }
+  Pair {
+    from_mother: if rng.chance(0.5) { @mother.from_mother } else { @mother.from_father },
+    from_father: if gives_first { @father.from_mother } else { @father.from_father },
+  }
 }
 
 // A son's ears come from his mother alone, and a daughter always has her father's ear gene.

@@ -1,0 +1,39 @@
+// Names for the animals. No two in a puzzle share one.
+import random
+import ./genes { Sex }
+
+// This is enough for a litter of four and a pen of four.
+const per_generation = 8
+
+const doe_names = """
+  Ada Bess Clover Daisy Effie Fern Gwen Hazel Ivy Juno Kitty Lark Mabel Nettle Olive Poppy Quince Rue
+  Sorrel Tansy Una Violet Wren Yarrow Zinnia Agnes Bryony Cicely Dot Edie Flora Greta Holly Iris Maud
+  Nell Opal Pearl Rosa Thea
+  """
+
+const buck_names = """
+  Alder Bram Cob Dill Elm Finn Gus Hob Ivo Jasper Kip Linus Moss Ned Otto Pip Quill Rowan Sage Tam
+  Ulric Vetch Wick Yew Zeb Ash Basil Colt Digby Ezra Flint Giles Hugo Jory Monty Noll Osric Perry Rufus Teasel
+  """
+
+// The names that one generation draws on.
+pub data Names { does: List<Text>, bucks: List<Text> }
+
+pub fn Names.new(puzzle_number: Int, at: Size) -> Names {
+  Names { does: share(doe_names, puzzle_number, at), bucks: share(buck_names, puzzle_number, at) }
+}
+
+// Kits are named from the front of the list, and grown animals from the back.
+pub fn Names.kit(self, sex: Sex, place: Size) -> Text { @of(sex)[place] }
+pub fn Names.adult(self, sex: Sex, place: Size) -> Text { @of(sex)[per_generation - 1 - place] }
+
+fn Names.of(self, sex: Sex) -> [Text] {
+  if sex == :doe { @does } else { @bucks }
+}
+
+fn share(all: Str, puzzle_number: Int, at: Size) -> List<Text> {
+  var names = all.words().list()
+  var rng = random.new(puzzle_number)
+  rng.shuffle(edit names)
+  names[at * per_generation..(at + 1) * per_generation].map(name => "{name}")
+}
