@@ -50,3 +50,10 @@ pub fn heir(album: [Generation], at: Int) -> Card? {
   generation = try album.get(at)
   (try generation.parents).of(generation.line)
 }
+
+// The album as it would be with these parents in generation `at`.
+pub fn with_parents(album: [Generation], at: Size, parents: Parents) -> List<Generation> {
+  var proposed: List<Generation> = copy album
+  proposed[at].parents = parents
+  proposed
+}

@@ -1,0 +1,117 @@
+// Stocks the traveling fair with the pedigree's own couple, and with decoys that nearly fit.
+import random { Rng }
+import ./album { Generation, Parents, Pedigree }
+import ./cards { Card }
+import ./debts
+import ./genes { Gene, Pair, PerGene, Sex, per_gene }
+import ./levels { Level }
+import ./names { Names }
+import ./objections { objections }
+
+// Each decoy is the most tempting of this many animals.
+const tries = 12
+
+pub data Fair { does: List<Card>, bucks: List<Card> }
+
+// A doe and a buck, by their places in the pens.
+pub data Pick { doe: Size, buck: Size }
+
+// What a fair is stocked for.
+pub data Order { album: List<Generation>, at: Size, pedigree: Pedigree, level: Level, names: Names }
+
+pub fn Fair.pen(self, sex: Sex) -> [Card] {
+  if sex == :doe { @does } else { @bucks }
+}
+
+pub fn Fair.parents(self, pick: Pick) -> Parents? {
+  Parents { mother: try @does.get(pick.doe), father: try @bucks.get(pick.buck) }
+}
+
+// Whether both pens have an animal who could be the pedigree's own parent in generation `at`.
+pub fn Fair.has_answer(self, pedigree: Pedigree, at: Int) -> Bool {
+  @does.any(card => could_be(card, pedigree, at, :doe))
+    and @bucks.any(card => could_be(card, pedigree, at, :buck))
+}
+
+pub fn could_be(card: Card, pedigree: Pedigree, at: Int, sex: Sex) -> Bool {
+  Gene.all.all(gene => {
+    pedigree.at(gene).get(at) is some(couple) and card.allows(gene, couple.parent(sex))
+  })
+}
+
+pub fn stock(order: Order, edit rng: Rng) -> Fair {
+  proved require order.at < order.album.size and album.explains(order.pedigree, order.album)
+  claim result.has_answer(order.pedigree, order.at)
+
+  doe = for_sale(true_genome(order, :doe), :doe, 0, order, edit rng)
+  buck = for_sale(true_genome(order, :buck), :buck, 0, order, edit rng)
+  prove could_be(doe, order.pedigree, order.at, :doe)
+    and could_be(buck, order.pedigree, order.at, :buck)
+
+  var fair = Fair { does: [doe], bucks: [buck] }
+  for _ in 1..order.level.pen_size {
+    invariant fair.has_answer(order.pedigree, order.at)
+
+    fair.does.push(decoy(:doe, fair, order, edit rng))
+    fair.bucks.push(decoy(:buck, fair, order, edit rng))
+  }
+
+  // The names were dealt at random, so this order gives nothing away.
+  Fair {
+    does: fair.does.sorted_by(card => card.name),
+    bucks: fair.bucks.sorted_by(card => card.name),
+  }
+}
+
+fn true_genome(order: Order, sex: Sex) -> PerGene<Pair> {
+  per_gene(gene => order.pedigree.at(gene)[order.at].parent(sex))
+}
+
+// Everyone at the fair has papers for one gene, if there's one that their look leaves open.
+fn for_sale(genome: PerGene<Pair>, sex: Sex, place: Size, order: Order, edit rng: Rng) -> Card {
+  claim result.sex == sex
+  claim every gene: Gene { result.clues.at(gene).allows(genome.at(gene)) }
+
+  name = order.names.adult(sex, place)
+  bare = Card.of(name, sex, genome, order.level, papers: [])
+  open = order.level.genes().filter(gene => debts.Copies.on(bare, gene).is_open())
+  Card.of(name, sex, genome, order.level, papers: rng.sample(open, 1))
+}
+
+fn decoy(sex: Sex, fair: Fair, order: Order, edit rng: Rng) -> Card {
+  place = fair.pen(sex).size
+  hopefuls = List.filled_by(
+    tries,
+    _ => for_sale(near_genome(order, sex, edit rng), sex, place, order, edit rng),
+  )
+  hopefuls.max_by(card => temptation(card, fair, order)) else panic("there was no try")
+}
+
+// Some of the true parent's genes, and the rest at random.
+fn near_genome(order: Order, sex: Sex, edit rng: Rng) -> PerGene<Pair> {
+  truth = true_genome(order, sex)
+  per_gene(gene => {
+    pairs = gene.pairs(sex)
+    if rng.chance(0.3) { truth.at(gene) } else { pairs[rng.below(pairs.size)] }
+  })
+}
+
+// A good decoy has no twin in its pen, and only just fails with each partner.
+fn temptation(card: Card, fair: Fair, order: Order) -> Int {
+  if fair.pen(card.sex).any(other => other.clues == card.clues) { return -100 }
+
+  couples = match card.sex {
+    :doe => fair.bucks.map(father => Parents { mother: card, father })
+    :buck => fair.does.map(mother => Parents { mother, father: card })
+  }
+
+  couples.sum(parents => {
+    proposed = album.with_parents(order.album, order.at, parents)
+    match objections(proposed, order.at, order.level.genes()) {
+      [] => -4
+      [only] => if only.reason.is_subtle() { 4 } else { 2 }
+      [_, _] => 1
+      else => 0
+    }
+  })
+}
