@@ -1,0 +1,200 @@
+// One game, from the first litter to the founders. Only the moves here can change it.
+import random
+import ./album { Generation, Parents, Pedigree, explains, with_parents }
+import ./fairs { Fair, Order, Pick }
+import ./genes { Gene }
+import ./levels { Level }
+import ./litters
+import ./names { Names }
+import ./solver
+
+// A pair can be looked at closely this many times before they're newborn.
+pub const chores_per_visit = 2
+
+pub const max_number = 99_999
+
+pub type PuzzleNumber = Int where 1 <= it <= max_number, "Choose a number from 1 to 99999."
+pub type Stage = choosing | tending | finished
+
+// `chores` has the genes that the player has looked into while tending this visit's pair.
+pub data Visit { fair: Fair, refused: List<Pick> = [], chores: List<Gene> = [] }
+
+// The pedigree is one way to explain the album. It's bred afresh as the player makes choices, which
+// nobody can tell, since it stays private until the game is over.
+pub type Game {
+  pub readonly level: Level,
+  pub readonly number: PuzzleNumber,
+  pub readonly album: List<Generation>,
+  pub readonly visits: List<Visit>,
+  pub readonly stage: Stage,
+  pedigree: Pedigree,
+}
+  claim @album.size == @level.visits + 1 and 1 <= @visits.size <= @level.visits
+  claim @stage != :finished or @visits.size == @level.visits
+  // Real genes, bred forward from the founders, explain every animal that has been met.
+  claim explains(@pedigree, @album)
+  // The fair has a pair that could be that pedigree's next parents.
+  claim @stage != :choosing
+    or @visits[@visits.size - 1].fair.has_answer(@pedigree, @visits.size - 1)
+  // The album is filled in from the youngest end, and has its founders from the start.
+  claim every at, generation in @album {
+    has_parents =
+      at == @level.visits or at < @visits.size - (if @stage == :choosing { 1 } else { 0 })
+    has_litter = at < @visits.size or @stage == :finished
+    (generation.parents is not none) == has_parents and generation.litter.is_empty() != has_litter
+  }
+
+// Whether all that the player had seen of `earlier` is still there in `later`.
+pub spec fn remembers(later: Game, earlier: Game) -> Bool {
+  later.level == earlier.level
+    and later.number == earlier.number
+    and later.visits.size >= earlier.visits.size
+    and every at, was in earlier.album {
+      now = later.album[at]
+      now.line == was.line
+        and (was.parents is none or now.parents == was.parents)
+        and (was.litter.is_empty() or now.litter == was.litter)
+    }
+    and every at, was in earlier.visits {
+      now = later.visits[at]
+      now.fair == was.fair
+        and was.refused.is_prefix_of(now.refused)
+        and was.chores.is_prefix_of(now.chores)
+    }
+}
+
+pub fn Game.new(level: Level, number: PuzzleNumber) -> Game {
+  claim result.level == level and result.number == number
+  claim result.stage == :choosing and result.visits.size == 1
+
+  var rng = random.stream(number, Int(level))
+  var pages = litters.blank_album(level, Names(number, level.visits), edit rng)
+  pedigree = add_litter(edit pages, 0, level, number, edit rng)
+  fair =
+    fairs.stock(Order { album: pages, at: 0, pedigree, level, names: Names(number, 0) }, edit rng)
+  Game { level, number, album: pages, visits: [Visit { fair }], stage: :choosing, pedigree }
+}
+
+// The generation whose parents are being chosen or tended.
+pub fn Game.at(self) -> Size { @visits.size - 1 }
+
+pub fn Game.visit(self) -> read Visit { @visits[@at()] }
+
+// Accepts a pair from the fair as the next parents, if genes can explain the album with them in it.
+pub fn Game.propose(edit self, pick: Pick) -> ignorable Bool {
+  spec earlier = old self
+  spec offered = if earlier.stage == :choosing { earlier.visit().fair.parents(pick) } else { none }
+  claim remembers(self, earlier)
+  claim if result {
+    @stage == :tending and offered is not none and @album[earlier.at()].parents == offered
+  }
+
+  claim if not result { @album == earlier.album and @stage == earlier.stage }
+
+  // A pair is never refused if any genes at all could explain it.
+  claim if not result and offered is some(parents) {
+    every pedigree: Pedigree {
+      not explains(pedigree, with_parents(earlier.album, earlier.at(), parents))
+    }
+  }
+
+  if @stage != :choosing { return false }
+  at = @at()
+  parents = @visits[at].fair.parents(pick) else return false
+  proposed = with_parents(@album, at, parents)
+  var rng = @rng()
+  pedigree = solver.breed(proposed, edit rng) else {
+    if not @visits[at].refused.has(pick) { @visits[at].refused.push(pick) }
+    return false
+  }
+
+  (@album, @pedigree, @stage) = (proposed, pedigree, :tending)
+  true
+}
+
+pub fn Game.can_tend(self, gene: Gene) -> Bool {
+  chores = @visit().chores
+  @stage == :tending
+    and chores.size < chores_per_visit
+    and @level.uses(gene)
+    and not gene.blends()
+    and not chores.has(gene)
+}
+
+// Spends one of the pair's seasons on looking into a gene.
+pub fn Game.tend(edit self, gene: Gene) {
+  claim remembers(self, old self) and @album == old @album
+
+  if @can_tend(gene) { @visits[@at()].chores.push(gene) }
+}
+
+// The pair become newborns, and the heir's littermates arrive. Then comes a fair, or the founders.
+pub fn Game.tuck_in(edit self) {
+  claim remembers(self, old self)
+  claim if old @stage == :tending and old @visit().chores.size >= chores_per_visit {
+    @stage == :finished or (@stage == :choosing and @visits.size == old @visits.size + 1)
+  }
+
+  if @stage != :tending or @visit().chores.size < chores_per_visit { return }
+  at = @visits.size
+  var rng = @rng()
+  @pedigree = add_litter(edit @album, at, @level, @number, edit rng)
+  if at == @level.visits {
+    @stage = :finished
+    return
+  }
+
+  order = Order { album: @album, at, pedigree: @pedigree, level: @level, names: Names(@number, at) }
+  @visits.push(Visit { fair: fairs.stock(order, edit rng) })
+  @stage = :choosing
+}
+
+// The real genes, once the game is over.
+pub fn Game.revealed(self) -> Pedigree? {
+  claim (result is none) == (@stage != :finished)
+  claim if result is some(pedigree) { explains(pedigree, @album) }
+
+  if @stage == :finished { @pedigree } else { none }
+}
+
+// Nobody is ever stuck: every fair has a pair that genes can explain, and `propose` accepts those.
+pub proof fn every_fair_has_an_answer(game: Game) {
+  require game.stage == :choosing
+
+  spec fair = game.visit().fair
+  claim any mother in fair.does {
+    any father in fair.bucks {
+      explains(game.pedigree, with_parents(game.album, game.at(), Parents { mother, father }))
+    }
+  }
+
+  if fair.does.first_where(card => fairs.could_be(card, game.pedigree, game.at(), :doe))
+        is some(mother)
+      and fair.bucks.first_where(card => fairs.could_be(card, game.pedigree, game.at(), :buck))
+        is some(father) {
+    prove explains(game.pedigree, with_parents(game.album, game.at(), Parents { mother, father }))
+  }
+}
+
+// The same puzzle and the same choices always lead to the same animals.
+fn Game.rng(self) -> random.Rng {
+  random.stream(@number, Level.all.size * @visits.size + Int(@level))
+}
+
+// Puts a litter in generation `at`, and returns the pedigree that bred it.
+fn add_litter(
+  edit pages: List<Generation>,
+  at: Size,
+  level: Level,
+  number: Int,
+  edit rng: random.Rng,
+) -> Pedigree {
+  proved require at < pages.size
+  claim explains(result, pages) and not pages[at].litter.is_empty()
+  claim pages
+    == (old pages).with_item_at(at, Generation { ..(old pages)[at], litter: pages[at].litter })
+
+  birth = litters.give_birth(pages, at, level, Names(number, at), edit rng)
+  pages[at].litter = birth.litter
+  birth.pedigree
+}
