@@ -10,7 +10,7 @@ import ./solver
 const first_litter_size = 4
 const littermates_of_an_heir = 2
 
-// The most varied of this many litters is the one that the player meets.
+// The most appealing of this many litters is the one that the player meets.
 const tries = 10
 
 pub data Birth { pedigree: Pedigree, litter: List<Card> }
@@ -65,7 +65,7 @@ pub fn give_birth(
     invariant explains(best.pedigree, album) and best.is_natural(at)
 
     other = any_birth(album, at, level, names, edit rng)
-    if appeal(other.litter, at) > appeal(best.litter, at) { best = other }
+    if other.appeal(at, album[at].line) > best.appeal(at, album[at].line) { best = other }
     tried += 1
   }
 
@@ -113,8 +113,15 @@ fn has_opening_traits(litter: [Card]) -> Bool {
     and litter.any(kit => kit.clues.fleece == :both(:curly, :curly))
 }
 
-// Kits that differ are nicer to look at, and leave more debts.
-fn appeal(litter: [Card], at: Size) -> Int {
-  looks = Gene.all.sum(gene => Set.of(litter.map(kit => kit.clues.at(gene))).size)
-  if at == 0 and has_opening_traits(litter) { looks + 100 } else { looks }
+// Kits that differ are nicer to look at and leave more debts, and a trait that skips the heir makes
+// a better puzzle of the next visit.
+fn Birth.appeal(self, at: Size, line: Sex) -> Int {
+  looks = Gene.all.sum(gene => Set.of(@litter.map(kit => kit.clues.at(gene))).size)
+  skips = Gene.all.count(gene => {
+    heir = @pedigree.at(gene)[at].parent(line)
+    heir.weaker() != heir.stronger()
+      and @litter.any(kit => kit.clues.at(gene) == :shows(heir.weaker()))
+  })
+
+  looks + 2 * skips + (if at == 0 and has_opening_traits(@litter) { 100 } else { 0 })
 }
