@@ -6,7 +6,7 @@ import ./debts
 import ./genes { Gene, Pair, PerGene, Sex, per_gene }
 import ./levels { Level }
 import ./names { Names }
-import ./objections { objections }
+import ./objections { Objection, objections }
 
 // Each decoy is the most tempting of this many animals.
 const tries = 12
@@ -84,7 +84,9 @@ fn decoy(sex: Sex, fair: Fair, order: Order, edit rng: Rng) -> Card {
     tries,
     _ => for_sale(near_genome(order, sex, edit rng), sex, place, order, edit rng),
   )
-  hopefuls.max_by(card => temptation(card, fair, order)) else panic("there was no try")
+  verdicts = fair.does.flat_map(doe => verdicts_on(doe, fair, order))
+  blamed = verdicts.flat_map(found => found.map(objection => objection.gene))
+  hopefuls.max_by(card => temptation(card, fair, blamed, order)) else panic("there was no try")
 }
 
 // Some of the true parent's genes, and the rest at random.
@@ -96,22 +98,31 @@ fn near_genome(order: Order, sex: Sex, edit rng: Rng) -> PerGene<Pair> {
   })
 }
 
-// A good decoy has no twin in its pen, and only just fails with each partner.
-fn temptation(card: Card, fair: Fair, order: Order) -> Int {
+// A good decoy has no twin in its pen, and only just fails with each partner. It's better still if
+// it fails by a gene that isn't `blamed` yet, so that no one gene settles the whole fair.
+fn temptation(card: Card, fair: Fair, blamed: [Gene], order: Order) -> Int {
   if fair.pen(card.sex).any(other => other.clues == card.clues) { return -100 }
 
+  verdicts = verdicts_on(card, fair, order)
+  has_new_fault = verdicts.any(found => found is [only] and not blamed.has(only.gene))
+  nearness = verdicts.sum(found => match found {
+    [] => -5
+    [only] => if only.reason.is_subtle() { 4 } else { 2 }
+    [_, _] => 1
+    else => 0
+  })
+
+  nearness + (if has_new_fault { 3 } else { 0 })
+}
+
+// The objections to this animal with each partner in the other pen.
+fn verdicts_on(card: Card, fair: Fair, order: Order) -> List<List<Objection>> {
   couples = match card.sex {
     :doe => fair.bucks.map(father => Parents { mother: card, father })
     :buck => fair.does.map(mother => Parents { mother, father: card })
   }
 
-  couples.sum(parents => {
-    proposed = album.with_parents(order.album, order.at, parents)
-    match objections(proposed, order.at, order.level.genes()) {
-      [] => -4
-      [only] => if only.reason.is_subtle() { 4 } else { 2 }
-      [_, _] => 1
-      else => 0
-    }
+  couples.map(parents => {
+    objections(album.with_parents(order.album, order.at, parents), order.at, order.level.genes())
   })
 }

@@ -28,6 +28,7 @@ test "a fair has a right pair, but few, and they may be in any stall" {
     }
 
     expect right.size <= 45
+    expect right.count(pick => pick.doe == pick.buck) < right.size / 2
     expect Set.of(right.map(pick => pick.doe)).size == level.pen_size
     expect Set.of(right.map(pick => pick.buck)).size == level.pen_size
   }

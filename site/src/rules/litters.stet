@@ -123,5 +123,6 @@ fn Birth.appeal(self, at: Size, line: Sex) -> Int {
       and @litter.any(kit => kit.clues.at(gene) == :shows(heir.weaker()))
   })
 
-  looks + 2 * skips + (if at == 0 and has_opening_traits(@litter) { 100 } else { 0 })
+  unlike_kits = Set.of(@litter.map(kit => kit.clues)).size
+  looks + unlike_kits + 2 * skips + (if at == 0 and has_opening_traits(@litter) { 100 } else { 0 })
 }

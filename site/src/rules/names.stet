@@ -19,8 +19,11 @@ const buck_names = """
 // The names that one generation draws on.
 pub data Names { does: List<Text>, bucks: List<Text> }
 
+// The two lists are shuffled differently. A pen is sorted by name, so otherwise the right doe and
+// the right buck would tend to stand one above the other.
 pub fn Names.new(puzzle_number: Int, at: Size) -> Names {
-  Names { does: share(doe_names, puzzle_number, at), bucks: share(buck_names, puzzle_number, at) }
+  var rng = random.new(puzzle_number)
+  Names { does: share(doe_names, at, edit rng), bucks: share(buck_names, at, edit rng) }
 }
 
 // Kits are named from the front of the list, and grown animals from the back.
@@ -31,9 +34,8 @@ fn Names.of(self, sex: Sex) -> [Text] {
   if sex == :doe { @does } else { @bucks }
 }
 
-fn share(all: Str, puzzle_number: Int, at: Size) -> List<Text> {
+fn share(all: Str, at: Size, edit rng: random.Rng) -> List<Text> {
   var names = all.words().list()
-  var rng = random.new(puzzle_number)
   rng.shuffle(edit names)
   names[at * per_generation..(at + 1) * per_generation].map(name => "{name}")
 }

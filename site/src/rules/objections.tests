@@ -51,3 +51,9 @@ test "the founders are blamed for what they can't hand down" {
   ]
   expect said([parents, unmet(:doe), founders]) == []
 }
+
+test "an heir's papers are quoted, since its look alone wouldn't explain the objection" {
+  parents = family(doe("Ada", "spotted/spotted"), buck("Bo", "plain"), [])
+  expect said([parents, family(doe("Cleo", "plain"), buck("Dan", "spotted"), [])], at: 1)
+    == ["Ada is pure spotted, so her mother has to pass on spotted. Cleo can only give plain."]
+}

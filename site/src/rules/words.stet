@@ -67,20 +67,35 @@ pub fn objection(found: Objection) -> Text {
         + "Each parent has only two copies to share out."
     }
     :founders(heir, needs, distance) => {
-      child = if heir.sex == :doe { "daughter" } else { "son" }
-      kin = if distance == 1 { "{child}" } else { "grand{child}" }
-      "{heir.name} would be the founders' {kin}, and would have to be {needed(needs)}. "
-        + "The founders can't hand that down."
+      "{heir.name} would be the founders' {kin(heir.sex, distance)}, "
+        + "and would have to be {needed(needs)}. The founders can't hand that down."
     }
   }
 }
 
 fn about(kit: Kit, gene: Gene) -> Text {
-  shown = look(kit.card.clues.at(gene)) else panic("an unused gene can't be at fault")
+  clue = kit.card.clues.at(gene)
+  shown = look(clue) else panic("an unused gene can't be at fault")
+  if clue is :both(_, _) and not gene.blends() {
+    return "{kit.card.name} is {copies(Copies.on(kit.card, gene))}"
+  }
+
   if kit.hides.is_empty() { return "{kit.card.name} is {shown}" }
   "{kit.card.name} is {shown} but owes {their(kit.card.sex)} descendants a hidden {any_of(kit.hides)}"
 }
 
 fn needed(needs: Copies) -> Text {
   if needs.is_open() or needs.weaker == [:y] { "{needs.stronger.name}" } else { copies(needs) }
+}
+
+// What the parents of generation `at` are to the first litter.
+pub fn generation(at: Int, founders_at: Int) -> Text {
+  if at == founders_at { return "The founders" }
+  if at == 0 { "The parents" } else { "The {"great-".repeat(at - 1)}grandparents" }
+}
+
+// What an animal is to its ancestors, this many generations up.
+pub fn kin(sex: Sex, distance: Int) -> Text {
+  child = if sex == :doe { "daughter" } else { "son" }
+  if distance == 1 { "{child}" } else { "{"great-".repeat(distance - 2)}grand{child}" }
 }

@@ -1,0 +1,38 @@
+// Steps and questions that the page tests share. They all start from the first puzzle, Meadow 161:
+//
+//   Founders    Agnes  spotted/plain  horned/horned      curly
+//               Finn   spotted/plain  hornless/hornless  wavy
+//   Litter      Nell   spotted        horned             wavy
+//               Gwen   spotted        hornless           wavy
+//               Digby  spotted        hornless           curly
+//               Gus    plain          hornless           curly
+//
+// Its parents are Holly and Bram, and Holly's are Effie and Colt.
+import test_tabs { BrowserTab, css }
+
+pub fn names(tab: BrowserTab, within: Str) -> List<Text> { tab.texts(css("{within} .name b")) }
+
+// What the beads under an animal say, one gene after another.
+pub fn beads(tab: BrowserTab, within: Str, name: Str) -> List<Text> {
+  genes = "{within} [data-name={name}] .gene"
+  List.filled_by(tab.count(css(genes)), at => {
+    tab.attribute(css("{genes}:nth-child({at + 1})"), "aria-label")
+      else panic("a gene has no label")
+  })
+}
+
+// What the picture of an animal shows.
+pub fn drawing(tab: BrowserTab, within: Str, name: Str) -> Text {
+  creature = "{within} [data-name={name}] .creature"
+  parts = [
+    ".spots", ".horns", "[data-fleece=curly]", "[data-fleece=wavy]", "[data-fleece=straight]",
+    ".perky", ".lop",
+  ]
+  words = ["spotted", "horned", "curly", "wavy", "straight", "perky", "lop"]
+  var seen = List<Text>()
+  for at, part in parts {
+    if tab.count(css("{creature} {part}")) > 0 { seen.push(words[at]) }
+  }
+
+  seen.join(" ")
+}

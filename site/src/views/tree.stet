@@ -1,0 +1,92 @@
+// The family tree, with the founders at the top. The player fills it in from the bottom.
+import ../rules/game { Game }
+import ../rules/genes { Sex }
+import ../rules/readings { Subject }
+import ../rules/words
+import ./creature { Age }
+import ./portrait { Portrait }
+
+pub view Tree(game: Game) {
+  <section class="tree" aria-label="Family tree">
+    for at in reverse 0..game.album.size {
+      <Couple game={game} at={at}/>
+      <Branches game={game} at={at}/>
+    }
+    <div class="rank" role="group" aria-label="The first litter">
+      <Litter game={game} at={0}/>
+    </div>
+  </section>
+}
+
+// The parents of generation `at`, beside the heir's littermates.
+view Couple(game: Game, at: Size) {
+  title = words.generation(at, game.level.visits)
+  is_founders = at == game.level.visits
+  side = if is_founders { "founders" } else { game.album[at].line.name }
+
+  <div class="rank line-{side}" role="group" aria-label={title}>
+    <div class="couple">
+      for sex in Sex.all { <Parent game={game} at={at} sex={sex}/> }
+    </div>
+    if is_founders {
+      <p class="caption"><b>{title}</b>"The line has to end here."</p>
+    } else if game.album[at + 1].litter.is_empty() {
+      <p class="caption"><b>{title}</b>{whereabouts(game, at)}</p>
+    } else {
+      <Litter game={game} at={at + 1}/>
+    }
+  </div>
+}
+
+view Parent(game: Game, at: Size, sex: Sex) {
+  if readings.parent(game, at, sex) is some(subject) {
+    <div class="place" class.framed={at == game.level.visits}>
+      <Portrait subject={subject} age={:grown}/>
+    </div>
+  } else {
+    <div class="unmet" role="img" aria-label="A {words.parent(sex)} who hasn't arrived">"?"</div>
+  }
+}
+
+view Litter(game: Game, at: Size) {
+  for kit in game.album[at].litter key kit.name {
+    <div class="place kit" class.waiting={at == game.at()}>
+      <Portrait subject={Subject.of(kit, game.level)} age={:newborn}/>
+    </div>
+  }
+}
+
+// The lines from the couple of generation `at` down to their kits. The tree is 8 units wide, and a
+// row's four animals stand at 1, 3, 5 and 7.
+view Branches(game: Game, at: Size) {
+  from = if at == game.level.visits { 4 } else if game.album[at].line == :doe { 6 } else { 2 }
+  kits = kit_positions(game, at)
+  left = min(from, kits[0])
+  right = max(from, kits[kits.size - 1])
+  drops = kits.map(x => "M{x} 1v1").join("")
+
+  <svg
+    class="branches"
+    class.dotted={at > game.at()}
+    viewBox="0 0 8 2"
+    preserveAspectRatio="none"
+    aria-hidden="true"
+  >
+    <path d="M{from} 0v1M{left} 1H{right}{drops}"/>
+  </svg>
+}
+
+fn kit_positions(game: Game, at: Size) -> List<Int> {
+  if at == 0 { return [1, 3, 5, 7] }
+  has_littermates = not game.album[at].litter.is_empty()
+  match game.album[at - 1].line {
+    :doe => if has_littermates { [1, 3, 5] } else { [5] }
+    :buck => if has_littermates { [3, 5, 7] } else { [3] }
+  }
+}
+
+fn whereabouts(game: Game, at: Size) -> Text {
+  if at > game.at() { return "Not met yet." }
+  heir = words.parent(game.album[at].line)
+  "The {heir} has to be the founders' {words.kin(game.album[at].line, game.level.visits - at)}."
+}
