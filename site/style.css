@@ -4,6 +4,7 @@
 
 /* The page is a picture book, so it's on paper whatever the device prefers. */
 body {
+  min-height: 100dvh;
   background: var(--background);
   color: var(--foreground);
   --font-heading: "Iowan Old Style", "Palatino Linotype", Palatino, Georgia, serif;
@@ -24,6 +25,8 @@ h1, h2, h3 { font-family: var(--font-heading); letter-spacing: 0 }
 .page > header { display: flex; flex-wrap: wrap; align-items: center; justify-content: space-between; gap: 8px 24px; margin-bottom: 14px }
 .page h1 { font-size: 1.65rem; line-height: 1.15 }
 .page > main { display: grid; grid-template-columns: minmax(0, 5fr) minmax(0, 6fr); gap: 28px; align-items: start }
+
+.panel { align-self: stretch; align-content: start; display: grid; grid-template-columns: minmax(0, 1fr); gap: 12px }
 
 @media (max-width: 940px) {
   .page { padding: 12px 10px 32px }

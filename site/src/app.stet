@@ -1,8 +1,8 @@
 import widgets/tooltips
-import ./rules/game { Game }
+import ./play
+import ./views/fair { Fair }
+import ./views/paddock { Paddock }
 import ./views/tree { Tree }
-
-var game = Game(:meadow, 161)
 
 view Page() {
   <div class="page light">
@@ -13,7 +13,14 @@ view Page() {
       </hgroup>
     </header>
     <main>
-      <Tree game={@game}/>
+      <Tree game={play.current}/>
+      <div class="panel">
+        match play.current.stage {
+          :choosing => <Fair game={play.current}/>
+          :tending => <Paddock game={play.current}/>
+          :finished => {}
+        }
+      </div>
     </main>
     <tooltips.Tooltips/>
   </div>

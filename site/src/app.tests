@@ -6,7 +6,7 @@ with test_tabs
 test "the page opens on a litter and the founders, with nobody in between" {
   tab = open_tab("/")
   expect names(tab, ".tree") == ["Agnes", "Finn", "Nell", "Gwen", "Digby", "Gus"]
-  expect tab.count(css(".unmet")) == 4
+  expect tab.count(css(".unmet")) == 2 and tab.count(css(".vacancy")) == 2
   expect tab.has_text(css(".tree"), "The mother has to be the founders' granddaughter.")
 }
 

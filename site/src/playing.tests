@@ -36,3 +36,19 @@ pub fn drawing(tab: BrowserTab, within: Str, name: Str) -> Text {
 
   seen.join(" ")
 }
+
+pub fn choose(tab: BrowserTab, name: Str) { tab.click(css(".pen [data-name={name}]")) }
+
+pub fn propose(tab: BrowserTab, doe: Str, buck: Str) {
+  for name in [doe, buck] {
+    if not names(tab, ".vacancy").has(name) { choose(tab, name) }
+  }
+
+  tab.click("Propose this pair")
+}
+
+pub fn tend(tab: BrowserTab, first: Str = "Bathe them", second: Str = "Rub their brows") {
+  tab.click(first)
+  tab.click(second)
+  tab.click(css(".onward"))
+}

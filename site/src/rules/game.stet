@@ -6,6 +6,7 @@ import ./genes { Gene }
 import ./levels { Level }
 import ./litters
 import ./names { Names }
+import ./objections { Objection, objections }
 import ./solver
 
 // A pair can be looked at closely this many times before they're newborn.
@@ -110,6 +111,12 @@ pub fn Game.propose(edit self, pick: Pick) -> ignorable Bool {
 
   (@album, @pedigree, @stage) = (proposed, pedigree, :tending)
   true
+}
+
+// Why a pair from the fair would be refused. It's empty if they'd be accepted.
+pub fn Game.objections_to(self, pick: Pick) -> List<Objection> {
+  parents = @visit().fair.parents(pick) else panic("that pair isn't at the fair")
+  objections(with_parents(@album, @at(), parents), @at(), @level.genes())
 }
 
 pub fn Game.can_tend(self, gene: Gene) -> Bool {

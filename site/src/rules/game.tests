@@ -1,4 +1,4 @@
-import ./walkthrough { all_picks, objections_to, play_visit, right_picks }
+import ./walkthrough { all_picks, play_visit, right_picks }
 
 test "a game reaches the founders, and objects to just the pairs that it refuses" {
   for level in Level.all {
@@ -7,7 +7,7 @@ test "a game reaches the founders, and objects to just the pairs that it refuses
       for _ in 0..level.visits {
         for pick in all_picks(game) {
           var trial = copy game
-          expect trial.propose(pick) == objections_to(game, pick).is_empty()
+          expect trial.propose(pick) == game.objections_to(pick).is_empty()
         }
 
         play_visit(edit game)

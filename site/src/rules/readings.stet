@@ -1,7 +1,6 @@
 // What the player knows of each animal's genes, as it's shown under the animal.
-import ./album { heir }
 import ./cards { Card }
-import ./debts { Copies }
+import ./debts { Copies, Entry }
 import ./game { Game }
 import ./genes { Gene, Sex }
 import ./levels { Level }
@@ -43,3 +42,28 @@ pub fn parent(game: Game, at: Size, sex: Sex) -> Subject? {
 pub fn was_tended(game: Game, at: Int, gene: Gene) -> Bool {
   game.visits.get(at) is some(visit) and visit.chores.has(gene)
 }
+
+// What the waiting litter is owed for one gene. If the heir wasn't tended for it and could be
+// hiding something, `unchecked` has its name.
+pub data Account { key gene: Gene, entries: List<Entry>, unchecked: Text? }
+
+pub fn accounts(game: Game) -> List<Account> {
+  at = game.at()
+  heir = if at > 0 { parent(game, at - 1, game.album[at - 1].line) } else { none }
+  var kits = game.album[at].litter.map(card => Subject.of(card, game.level))
+  if heir is some(subject) { kits.insert(0, subject) }
+
+  game.level.genes().map(gene => {
+    is_unchecked = heir is some(subject)
+      and subject.copies(gene).is_open()
+      and not was_tended(game, at - 1, gene)
+    Account {
+      gene,
+      entries: debts.ledger(kits.map(kit => (kit.card.name, kit.copies(gene)))),
+      unchecked: if is_unchecked { kits[0].card.name } else { none },
+    }
+  })
+}
+
+// A level's genes are the first few of all the genes, so a gene's number is its place.
+pub fn Subject.copies(self, gene: Gene) -> read Copies { @readings[Int(gene)].copies }

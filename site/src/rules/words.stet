@@ -99,3 +99,26 @@ pub fn kin(sex: Sex, distance: Int) -> Text {
   child = if sex == :doe { "daughter" } else { "son" }
   if distance == 1 { "{child}" } else { "{"great-".repeat(distance - 2)}grand{child}" }
 }
+
+// How a gene is inherited, in a few words.
+pub table rule(gene: Gene) -> Str {
+  :spots  => "Spotted hides plain"
+  :horns  => "Hornless hides horned"
+  :fleece => "One of each is wavy"
+  :coat   => "Darker hides paler"
+  :ears   => "Perky hides lop"
+}
+
+// What the player learns of an animal by tending it for one gene.
+pub fn finding(name: Str, known: Copies, is_debt: Bool) -> Text {
+  first = known.stronger.name
+  if is_debt {
+    return "{name} looks {first}, but has to be hiding {any_of(known.weaker)}."
+  }
+
+  if known.is_open() {
+    "{name} isn't certain to be hiding anything."
+  } else {
+    "{name} is {copies(known)}, as you knew."
+  }
+}

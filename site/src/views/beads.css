@@ -1,5 +1,5 @@
-.beads { display: flex; justify-content: center; gap: 2px }
-.gene { display: grid; gap: 2px }
+.beads { display: flex; justify-content: center; gap: 3px }
+.gene { display: grid; gap: 3px }
 .second { display: block; border-radius: 50% }
 
 /* A second bead that's known from papers has a gold ring, and a debt has a red one. */

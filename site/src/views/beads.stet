@@ -1,5 +1,4 @@
 // Draws genes as beads, with a column for each gene and the copy that shows on top.
-import ../rules/debts { Copies }
 import ../rules/genes { Allele }
 import ../rules/readings { Reading }
 import ../rules/words
@@ -14,7 +13,13 @@ pub view Beads(readings: [Reading]) {
         data-tip={describe(reading)}
       >
         <Bead allele={reading.copies.stronger}/>
-        <span class="second"><SecondBead copies={reading.copies}/></span>
+        <span class="second">
+          if reading.copies.is_open() {
+            <UnknownBead/>
+          } else {
+            <BeadOf alleles={reading.copies.weaker}/>
+          }
+        </span>
       </span>
     }
   </span>
@@ -27,11 +32,12 @@ pub view Bead(allele: Allele) {
   </svg>
 }
 
-pub view SecondBead(copies: Copies) {
-  match copies.weaker[..] {
+// A copy that's known to be one of these.
+pub view BeadOf(alleles: [Allele]) {
+  match alleles {
     [only] => <Bead allele={only}/>
-    [first, .., last] if not copies.is_open() => <SplitBead left={first} right={last}/>
-    else => <UnknownBead/>
+    [first, .., last] => <SplitBead left={first} right={last}/>
+    [] => {}
   }
 }
 
@@ -54,7 +60,7 @@ table glyph(allele: Allele) -> Str {
   :spotted                         => "M-3.5-3h.1M3.8-1.5h.1M-.8 4h.1"
   :plain                           => ""
   :hornless                        => "M-5 3a5 5.5 0 0 1 10 0z"
-  :horned                          => "M-1.5 4Q-7 1-4.5-5Q-3.5-.5 0 0Q3.5-.5 4.5-5Q7 1 1.5 4z"
+  :horned                          => "M-5.5 4.5C-7-4 0-7.5 4.5-4C7-1.5 5 2.5 1.5 1.5C3.5-.5 2-2.5 0-1.5Q-2 0-1 4.5z"
   :curly                           => "M0 .5a1.5 1.5 0 1 1 2-1.2a3.4 3.4 0 1 1-6.6-1.4a5 5 0 0 1 8.6-2"
   :straight                        => "M-3.6-4v8M0-5v10M3.6-4v8"
   :ink or :rust or :honey or :snow => ""

@@ -4,6 +4,9 @@ import ../rules/genes { Allele }
 
 pub type Age = old | grown | newborn
 
+// A pair arrives old, and each chore takes them one age back.
+pub fn Age.after(chores: Size) -> Age { Age.all[chores] }
+
 // The body is drawn round its own middle, and the forelock round the middle of the face.
 table Fleece | body: Str | marks: Str | forelock: Str {
   curly      | "M-37 4a10 10 0 0 1 1-17a11 11 0 0 1 16-10a12 12 0 0 1 20-2a12 12 0 0 1 20 2a11 11 0 0 1 16 10a10 10 0 0 1 1 17a10 10 0 0 1-9 15a11 11 0 0 1-18 6a12 12 0 0 1-20 0a11 11 0 0 1-18-6a10 10 0 0 1-9-15z" | "M-27-4a3 3 0 1 1 4 3a6 6 0 1 1 4-9M-6-12a3 3 0 1 1 4 3a6 6 0 1 1 4-9M-15 15a3 3 0 1 1 4 3a6 6 0 1 1 4-9M8 14a3 3 0 1 1 4 3a6 6 0 1 1 4-9" | "M-15-11a6 6 0 0 1 1-11a7 7 0 0 1 9-5a7 7 0 0 1 10 0a7 7 0 0 1 9 5a6 6 0 0 1 1 11a6 6 0 0 1-10 1a6 6 0 0 1-10 0a6 6 0 0 1-10-1z"

@@ -1,4 +1,5 @@
 // The family tree, with the founders at the top. The player fills it in from the bottom.
+import ../play
 import ../rules/game { Game }
 import ../rules/genes { Sex }
 import ../rules/readings { Subject }
@@ -39,18 +40,33 @@ view Couple(game: Game, at: Size) {
 }
 
 view Parent(game: Game, at: Size, sex: Sex) {
+  is_waiting = is_waiting_heir(game, at, sex)
+
   if readings.parent(game, at, sex) is some(subject) {
-    <div class="place" class.framed={at == game.level.visits}>
-      <Portrait subject={subject} age={:grown}/>
+    <div class="place" class.framed={at == game.level.visits} class.waiting={is_waiting}>
+      <Portrait subject={subject} age={age_of_parent(game, at, sex)}/>
     </div>
+  } else if at == game.at() {
+    <Vacancy game={game} sex={sex}/>
   } else {
     <div class="unmet" role="img" aria-label="A {words.parent(sex)} who hasn't arrived">"?"</div>
   }
 }
 
+// A parent's empty place, in which the player tries out an animal from the fair.
+view Vacancy(game: Game, sex: Sex) {
+  <div class="place vacancy" class.refused={play.is_refused}>
+    if play.chosen(sex) is some(place) {
+      <Portrait subject={Subject.of(game.visit().fair.pen(sex)[place], game.level)} age={:old}/>
+    } else {
+      <p><b>"?"</b>"The {words.parent(sex)} hasn't arrived yet"</p>
+    }
+  </div>
+}
+
 view Litter(game: Game, at: Size) {
   for kit in game.album[at].litter key kit.name {
-    <div class="place kit" class.waiting={at == game.at()}>
+    <div class="place kit" class.waiting={game.stage == :choosing and at == game.at()}>
       <Portrait subject={Subject.of(kit, game.level)} age={:newborn}/>
     </div>
   }
@@ -74,6 +90,16 @@ view Branches(game: Game, at: Size) {
   >
     <path d="M{from} 0v1M{left} 1H{right}{drops}"/>
   </svg>
+}
+
+// Those who have been left behind are remembered as they were in their prime.
+fn age_of_parent(game: Game, at: Size, sex: Sex) -> Age {
+  if game.stage == :tending and at == game.at() { return Age.after(game.visit().chores.size) }
+  if is_waiting_heir(game, at, sex) { :newborn } else { :grown }
+}
+
+fn is_waiting_heir(game: Game, at: Size, sex: Sex) -> Bool {
+  game.stage == :choosing and at == game.at() - 1 and sex == game.album[at].line
 }
 
 fn kit_positions(game: Game, at: Size) -> List<Int> {

@@ -1,0 +1,58 @@
+// The game that's being played, and what the player has marked at the fair.
+import ./rules/fairs { Pick }
+import ./rules/game { Game }
+import ./rules/genes { Gene, Sex }
+
+// This one starts gently, and has a hidden debt at its second fair.
+const first_puzzle = 161
+
+pub var current = Game(:meadow, first_puzzle)
+
+pub var doe: Size? = none
+pub var buck: Size? = none
+
+// The names of the animals that the player has crossed out. These are only the player's own notes.
+pub var crossed_out = Set<Text>()
+
+pub live pick: Pick? = if @doe is some(doe) and @buck is some(buck) {
+  Pick { doe, buck }
+} else {
+  none
+}
+
+pub live is_refused = @pick is some(pick) and @current.visit().refused.has(pick)
+
+pub fn chosen(sex: Sex) -> Size? {
+  if sex == :doe { @doe } else { @buck }
+}
+
+// Choosing an animal again lets it go.
+pub fn choose(sex: Sex, place: Size) {
+  choice: Size? = if chosen(sex) == place { none } else { place }
+  if sex == :doe { @doe = choice } else { @buck = choice }
+  @crossed_out.swap_remove(@current.visit().fair.pen(sex)[place].name)
+}
+
+pub fn toggle_cross(sex: Sex, place: Size) {
+  name = copy @current.visit().fair.pen(sex)[place].name
+  if @crossed_out.swap_remove(name) { return }
+  if chosen(sex) == place { choose(sex, place) }
+  @crossed_out.add(name)
+}
+
+pub fn propose() {
+  pair = @pick else return
+  if @current.propose(pair) {
+    clear_marks()
+    Window.focus("stage")
+  }
+}
+
+fn clear_marks() { (@doe, @buck, @crossed_out) = (none, none, Set()) }
+
+pub fn tend(gene: Gene) { @current.tend(gene) }
+
+pub fn tuck_in() {
+  @current.tuck_in()
+  Window.focus("stage")
+}

@@ -1,0 +1,92 @@
+// The traveling fair, where the player picks a doe and a buck.
+import icons { Icon }
+import ../play
+import ../rules/fairs { Pick }
+import ../rules/game { Game }
+import ../rules/genes { Sex }
+import ../rules/readings { Subject }
+import ../rules/words
+import ./ledger { Ledger }
+import ./portrait { Portrait }
+
+pub view Fair(game: Game) {
+  live accounts = readings.accounts(game)
+
+  <Ledger accounts={@accounts}/>
+  <section class="fair" aria-label="The fair">
+    <div class="awning">
+      <h2 id="stage" tabindex="-1">
+        "The traveling fair" <small>"Visit {game.visits.size} of {game.level.visits}"</small>
+      </h2>
+    </div>
+    for sex in Sex.all {
+      <div class="pen" role="group" aria-label="{sex.name}s">
+        for place, card in game.visit().fair.pen(sex) key card.name {
+          <Stall subject={Subject.of(card, game.level)} place={place}/>
+        }
+      </div>
+    }
+    <Gate game={game}/>
+  </section>
+}
+
+view Stall(subject: Subject, place: Size) {
+  (name, sex) = (subject.card.name, subject.card.sex)
+  is_crossed_out = play.crossed_out.has(name)
+
+  <div class="stall" class.crossed-out={is_crossed_out}>
+    <button
+      class="plain animal"
+      aria-pressed={play.chosen(sex) == place}
+      on.click={play.choose(sex, place)}
+    >
+      <Portrait subject={subject} age={:old}/>
+    </button>
+    <button
+      class="plain cross"
+      aria-label="Cross out {name}"
+      data-tip="Cross out, as a note to yourself"
+      aria-pressed={is_crossed_out}
+      on.click={play.toggle_cross(sex, place)}
+    >
+      <Icon name={icons.x}/>
+    </button>
+  </div>
+}
+
+// Where a pair is proposed, and where the player hears why it won't do.
+view Gate(game: Game) {
+  <footer class="gate" class.refused={play.is_refused}>
+    <div class="verdict" role="status">
+      if play.pick is not some(pick) {
+        <p>{prompt()}</p>
+      } else if play.is_refused {
+        <p><b>"{pair_names(game, pick)} can't be the parents."</b></p>
+        for objection in game.objections_to(pick) key objection.gene {
+          <p class="objection"><i>"{objection.gene.label}: "</i>{words.objection(objection)}</p>
+        }
+      } else {
+        <p>"Could {pair_names(game, pick)} have had every kit?"</p>
+      }
+    </div>
+    <button
+      class="primary"
+      aria-disabled={play.pick is none or play.is_refused}
+      on.click={play.propose()}
+    >
+      "Propose this pair"
+    </button>
+  </footer>
+}
+
+fn prompt() -> Text {
+  if play.doe is not none { return "Now pick a buck from the bottom row." }
+  if play.buck is not none { return "Now pick a doe from the top row." }
+  "Pick a doe and a buck who can pay every debt. "
+    + "A “?” can be the same as the bead above it, or anything that bead hides."
+}
+
+fn pair_names(game: Game, pick: Pick) -> Text {
+  fair = game.visit().fair
+  "{fair.does[pick.doe].name} and {fair.bucks[pick.buck].name}"
+}

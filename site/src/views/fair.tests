@@ -1,0 +1,65 @@
+import test_tabs { css, open_tab }
+import ../playing { choose, names, propose }
+
+with test_tabs
+
+test "the ledger lists what each kit is owed" {
+  tab = open_tab("/")
+  expect tab.texts(css(".ledger .debt")) == [
+    "spotted from either",
+    "plain from both",
+    "horned from both",
+    "hornless from either",
+    "curly from one, straight from the other",
+    "curly from both",
+  ]
+  expect tab.texts(css(".ledger li small"))
+    == ["Nell, Gwen, Digby", "Gus", "Nell", "Gwen, Digby, Gus", "Nell, Gwen", "Digby, Gus"]
+}
+
+test "an animal that's picked stands in the tree, until it's swapped or let go" {
+  tab = open_tab("/")
+  expect names(tab, ".pen") == ["Ada", "Bess", "Holly", "Bram", "Dill", "Elm"]
+  choose(tab, "Dill")
+  expect tab.is_visible("Now pick a doe from the top row.") and tab.is_disabled("Propose this pair")
+  choose(tab, "Ada")
+  choose(tab, "Bess")
+  expect names(tab, ".vacancy") == ["Bess", "Dill"]
+  choose(tab, "Dill")
+  expect names(tab, ".vacancy") == ["Bess"]
+}
+
+test "a wrong pair is refused with every reason, and is remembered" {
+  tab = open_tab("/")
+  propose(tab, "Bess", "Elm")
+  reasons: List<Text> = [
+    "Horns: Nell is horned, so her father has to pass on horned. Elm can only give hornless.",
+    "Fleece: Nell is wavy, so one parent has to pass on straight. Neither of these two can.",
+  ]
+  expect tab.texts(css(".objection")) == reasons
+
+  // Trying out another pair gives nothing away until it's proposed.
+  choose(tab, "Dill")
+  expect tab.count(css(".objection")) == 0 and not tab.is_disabled("Propose this pair")
+  choose(tab, "Elm")
+  expect tab.texts(css(".objection")) == reasons and tab.is_disabled("Propose this pair")
+}
+
+test "crossing an animal out lets it go, and picking it takes the cross away" {
+  tab = open_tab("/")
+  choose(tab, "Ada")
+  tab.click("Cross out Ada")
+  tab.click("Cross out Elm")
+  expect names(tab, ".crossed-out") == ["Ada", "Elm"] and names(tab, ".vacancy") == []
+  choose(tab, "Ada")
+  expect names(tab, ".crossed-out") == ["Elm"]
+  tab.click("Cross out Elm")
+  expect names(tab, ".crossed-out") == []
+}
+
+test "the right pair takes its place in the tree" {
+  tab = open_tab("/")
+  propose(tab, "Holly", "Bram")
+  expect names(tab, ".tree") == ["Agnes", "Finn", "Holly", "Bram", "Nell", "Gwen", "Digby", "Gus"]
+  expect tab.count(css(".vacancy")) == 0 and tab.count(css(".pen")) == 0
+}

@@ -1,0 +1,54 @@
+import test_tabs { css, open_tab }
+import ../playing { beads, names, propose, tend }
+
+with test_tabs
+
+test "each chore makes the pair younger, and uncovers one gene" {
+  tab = open_tab("/")
+  propose(tab, "Holly", "Bram")
+  expect tab.count(css(".scene .creature.old")) == 2 and tab.is_focused(css("#stage"))
+  expect beads(tab, ".tree", "Holly")[0] == "Spots: spotted, and may hide plain"
+
+  // Gus is plain, so both of his spotted parents hide that.
+  tab.click("Bathe them")
+  expect tab.count(css(".scene .creature.grown")) == 2 and tab.count(css(".onward")) == 0
+  expect tab.is_disabled("Bathe them")
+  expect beads(tab, ".tree", "Holly")[0] == "Spots: spotted, hiding plain (a debt)"
+
+  tab.click("Rub their brows")
+  expect tab.count(css(".scene .creature.newborn")) == 2
+  expect tab.texts(css(".finding")) == [
+    "Holly looks spotted, but has to be hiding plain.",
+    "Bram looks spotted, but has to be hiding plain.",
+    "Holly is hornless, hiding horned, as you knew.",
+    "Bram is hornless, hiding horned, as you knew.",
+  ]
+}
+
+test "the next fair has to pay the heir's debts, and its littermates'" {
+  tab = open_tab("/")
+  propose(tab, "Holly", "Bram")
+  tend(tab)
+  expect tab.is_visible("Visit 2 of 2") and tab.is_focused(css("#stage"))
+  expect names(tab, ".waiting") == ["Holly", "Flint", "Hugo"] and names(tab, ".vacancy") == []
+  expect tab.texts(css("[data-gene=spots] .debt"))
+    == ["spotted from one, plain from the other", "spotted from either"]
+  expect tab.texts(css("[data-gene=spots] li small")) == ["Holly", "Flint, Hugo"]
+
+  propose(tab, "Una", "Colt")
+  expect tab.texts(css(".objection")) == [
+    "Spots: Holly is spotted but owes her descendants a hidden plain, so one parent has to pass on "
+      + "plain. Neither of these two can.",
+  ]
+}
+
+test "a pair that fits the kits is still refused if the founders couldn't have had the heir" {
+  tab = open_tab("/")
+  propose(tab, "Holly", "Bram")
+  tend(tab)
+  propose(tab, "Effie", "Cob")
+  expect tab.texts(css(".objection")) == [
+    "Horns: Cob would be the founders' son, and would have to be pure horned. "
+      + "The founders can't hand that down.",
+  ]
+}
