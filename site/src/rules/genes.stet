@@ -93,6 +93,10 @@ pub fn Pair.suits(self, gene: Gene, sex: Sex) -> Bool {
 
 pub fn Pair.has(self, allele: Allele) -> Bool { @from_mother == allele or @from_father == allele }
 
+pub fn Pair.copy_from(self, parent: Sex) -> Allele {
+  if parent == :doe { @from_mother } else { @from_father }
+}
+
 pub fn Pair.stronger(self) -> Allele {
   if Int(@from_mother) <= Int(@from_father) { @from_mother } else { @from_father }
 }

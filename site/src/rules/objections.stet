@@ -3,7 +3,7 @@
 import ./album { Generation, Parents, heir }
 import ./cards { Card }
 import ./debts { Copies }
-import ./genes { Allele, Gene, Pair, Sex }
+import ./genes { Allele, Gene, Pair }
 import ./solver
 
 // A kit that the pair couldn't have had. `hides` is the hidden debt at fault, if its look isn't.
@@ -62,7 +62,7 @@ fn kits_to_explain(album: [Generation], at: Size, gene: Gene) -> List<(Kit, List
 // Why these parents couldn't have a kit with any of these pairs, if they couldn't.
 fn mismatch(parents: Parents, kit: Kit, pairs: [Pair], gene: Gene) -> Reason? {
   for parent in [parents.mother, parents.father] {
-    needs = alleles_where(allele => pairs.any(pair => copy_from(parent.sex, pair) == allele))
+    needs = alleles_where(allele => pairs.any(pair => pair.copy_from(parent.sex) == allele))
     gives = could_give(parent, gene)
     if not needs.any(allele => gives.has(allele)) {
       return :cannot_give(kit, parent, needs, gives.filter(allele => allele != :y))
@@ -77,10 +77,6 @@ fn mismatch(parents: Parents, kit: Kit, pairs: [Pair], gene: Gene) -> Reason? {
   }
 
   none
-}
-
-fn copy_from(parent: Sex, pair: Pair) -> Allele {
-  if parent == :doe { pair.from_mother } else { pair.from_father }
 }
 
 fn could_give(parent: Card, gene: Gene) -> List<Allele> {
