@@ -1,6 +1,7 @@
 import widgets/tooltips
 import ./play
 import ./views/fair { Fair }
+import ./views/finale { Finale }
 import ./views/paddock { Paddock }
 import ./views/tree { Tree }
 
@@ -18,7 +19,7 @@ view Page() {
         match play.current.stage {
           :choosing => <Fair game={play.current}/>
           :tending => <Paddock game={play.current}/>
-          :finished => {}
+          :finished => <Finale game={play.current}/>
         }
       </div>
     </main>

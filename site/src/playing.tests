@@ -52,3 +52,10 @@ pub fn tend(tab: BrowserTab, first: Str = "Bathe them", second: Str = "Rub their
   tab.click(second)
   tab.click(css(".onward"))
 }
+
+pub fn finish_first_puzzle(tab: BrowserTab) {
+  propose(tab, "Holly", "Bram")
+  tend(tab)
+  propose(tab, "Effie", "Colt")
+  tend(tab)
+}

@@ -4,6 +4,7 @@ import ./album { Generation, Parents, Pedigree, explains, with_parents }
 import ./fairs { Fair, Order, Pick }
 import ./genes { Gene }
 import ./levels { Level }
+import ./lineage { Household }
 import ./litters
 import ./names { Names }
 import ./objections { Objection, objections }
@@ -163,6 +164,8 @@ pub fn Game.revealed(self) -> Pedigree? {
 
   if @stage == :finished { @pedigree } else { none }
 }
+
+pub fn Game.household(self, at: Size) -> Household? { Household.of(@album, try @revealed(), at) }
 
 // Nobody is ever stuck: every fair has a pair that genes can explain, and `propose` accepts those.
 pub proof fn every_fair_has_an_answer(game: Game) {

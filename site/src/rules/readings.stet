@@ -4,6 +4,7 @@ import ./debts { Copies, Entry }
 import ./game { Game }
 import ./genes { Gene, Sex }
 import ./levels { Level }
+import ./lineage { Life }
 
 // How the player came to know the second copy.
 pub type Source = look | papers | tending
@@ -36,7 +37,22 @@ pub fn parent(game: Game, at: Size, sex: Sex) -> Subject? {
     if owed != reading.copies { (reading.copies, reading.source) = (owed, :tending) }
   }
 
+  if game.household(at) is some(household) { subject.reveal(household.parent(sex)) }
   subject
+}
+
+pub fn litter(game: Game, at: Size) -> List<Subject> {
+  var kits = game.album[at].litter.map(card => Subject.of(card, game.level))
+  if game.household(at) is some(household) {
+    for place, life in household.litter { kits[place].reveal(life) }
+  }
+
+  kits
+}
+
+// Turns over the beads that were still hidden when the game ended.
+fn Subject.reveal(edit self, life: Life) {
+  for edit reading in @readings { reading.copies = Copies.of([life.genome.at(reading.gene)]) }
 }
 
 pub fn was_tended(game: Game, at: Int, gene: Gene) -> Bool {
@@ -50,7 +66,7 @@ pub data Account { key gene: Gene, entries: List<Entry>, unchecked: Text? }
 pub fn accounts(game: Game) -> List<Account> {
   at = game.at()
   heir = if at > 0 { parent(game, at - 1, game.album[at - 1].line) } else { none }
-  var kits = game.album[at].litter.map(card => Subject.of(card, game.level))
+  var kits = litter(game, at)
   if heir is some(subject) { kits.insert(0, subject) }
 
   game.level.genes().map(gene => {

@@ -20,6 +20,8 @@
 
 .mote { fill: var(--mote); opacity: 0; animation: rise 11s linear infinite }
 
+.forward .mote { animation-direction: reverse }
+
 @keyframes rise {
   10%, 90% { opacity: .9 }
   50% { translate: 26px -150px }

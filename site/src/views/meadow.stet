@@ -2,9 +2,10 @@
 
 pub type Season = winter | autumn | spring
 
-pub view Meadow(season: Season) {
+pub view Meadow(season: Season, runs_forward: Bool = false) {
   <svg
     class="meadow {season.name}"
+    class.forward={runs_forward}
     viewBox="0 0 640 300"
     preserveAspectRatio="xMidYMax slice"
     aria-hidden="true"
@@ -30,7 +31,7 @@ pub view Meadow(season: Season) {
         d="M-34-58a24 24 0 0 1-4-44a28 28 0 0 1 48-20a26 26 0 0 1 32 30a22 22 0 0 1-14 36z"
       />
     </g>
-    // Time runs backward here, so snow, leaves and petals all fall upward.
+    // While time runs backward, snow, leaves and petals all fall upward.
     for n in 0..18 {
       <circle
         class="mote"

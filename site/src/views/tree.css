@@ -54,3 +54,8 @@
 .vacancy.refused { border-color: var(--red) }
 .vacancy p { margin: 0; padding: 0 6px; text-align: center; font-size: .8rem; line-height: 1.3; color: var(--muted-foreground) }
 .vacancy p b { display: block; font: 2.6rem/1.2 var(--font-heading); color: var(--branch) }
+
+/* These two are for the album, as it plays forward. */
+.unborn > :global(*) { opacity: .12; filter: grayscale(1) }
+.place > :global(*) { transition: opacity .9s, filter .9s }
+.traced { border-color: var(--red); box-shadow: 0 0 0 3px var(--red); background: #fff1e4 }

@@ -1,5 +1,6 @@
 // The family tree, with the founders at the top. The player fills it in from the bottom.
 import ../play
+import ../playback
 import ../rules/game { Game }
 import ../rules/genes { Sex }
 import ../rules/readings { Subject }
@@ -30,7 +31,9 @@ view Couple(game: Game, at: Size) {
       for sex in Sex.all { <Parent game={game} at={at} sex={sex}/> }
     </div>
     if is_founders {
-      <p class="caption"><b>{title}</b>"The line has to end here."</p>
+      <p class="caption">
+        <b>{title}</b>if game.stage != :finished { "The line has to end here." }
+      </p>
     } else if game.album[at + 1].litter.is_empty() {
       <p class="caption"><b>{title}</b>{whereabouts(game, at)}</p>
     } else {
@@ -40,12 +43,17 @@ view Couple(game: Game, at: Size) {
 }
 
 view Parent(game: Game, at: Size, sex: Sex) {
-  is_waiting = is_waiting_heir(game, at, sex)
+  is_founder = at == game.level.visits
+  is_heir = sex == game.album[at].line
 
   if readings.parent(game, at, sex) is some(subject) {
-    <div class="place" class.framed={at == game.level.visits} class.waiting={is_waiting}>
-      <Portrait subject={subject} age={age_of_parent(game, at, sex)}/>
-    </div>
+    <Place
+      subject={subject}
+      age={age_of_parent(game, at, is_heir)}
+      class.framed={is_founder}
+      class.waiting={is_heir and game.stage == :choosing and at == game.at() - 1}
+      class.unborn={not playback.has_reached(if is_heir { at + 1 } else { at })}
+    />
   } else if at == game.at() {
     <Vacancy game={game} sex={sex}/>
   } else {
@@ -65,11 +73,23 @@ view Vacancy(game: Game, sex: Sex) {
 }
 
 view Litter(game: Game, at: Size) {
-  for kit in game.album[at].litter key kit.name {
-    <div class="place kit" class.waiting={game.stage == :choosing and at == game.at()}>
-      <Portrait subject={Subject.of(kit, game.level)} age={:newborn}/>
-    </div>
+  is_waiting = game.stage == :choosing and at == game.at()
+
+  for kit in readings.litter(game, at) key kit.card.name {
+    <Place
+      subject={kit}
+      age={:newborn}
+      class="kit"
+      class.waiting={is_waiting}
+      class.unborn={not playback.has_reached(at)}
+    />
   }
+}
+
+view Place(subject: Subject, age: Age, ...div) {
+  <div class="place" class.traced={playback.carriers.has(subject.card.name)} ...>
+    <Portrait subject={subject} age={age}/>
+  </div>
 }
 
 // The lines from the couple of generation `at` down to their kits. The tree is 8 units wide, and a
@@ -83,7 +103,7 @@ view Branches(game: Game, at: Size) {
 
   <svg
     class="branches"
-    class.dotted={at > game.at()}
+    class.dotted={game.album[at].litter.is_empty()}
     viewBox="0 0 8 2"
     preserveAspectRatio="none"
     aria-hidden="true"
@@ -92,14 +112,15 @@ view Branches(game: Game, at: Size) {
   </svg>
 }
 
-// Those who have been left behind are remembered as they were in their prime.
-fn age_of_parent(game: Game, at: Size, sex: Sex) -> Age {
-  if game.stage == :tending and at == game.at() { return Age.after(game.visit().chores.size) }
-  if is_waiting_heir(game, at, sex) { :newborn } else { :grown }
-}
-
-fn is_waiting_heir(game: Game, at: Size, sex: Sex) -> Bool {
-  game.stage == :choosing and at == game.at() - 1 and sex == game.album[at].line
+// An heir is newborn while its own parents are on stage. Otherwise the tree remembers a parent in
+// its prime.
+fn age_of_parent(game: Game, at: Size, is_heir: Bool) -> Age {
+  match game.stage {
+    :tending if at == game.at() => Age.after(game.visit().chores.size)
+    :choosing if is_heir and at == game.at() - 1 => :newborn
+    :finished if is_heir and not playback.has_reached(at) => :newborn
+    else => :grown
+  }
 }
 
 fn kit_positions(game: Game, at: Size) -> List<Int> {

@@ -1,0 +1,81 @@
+import test_tabs { BrowserTab, css, open_tab, wait }
+import ../playing { beads, finish_first_puzzle, names, propose }
+
+with test_tabs
+
+fn finished() -> BrowserTab {
+  tab = open_tab("/")
+  finish_first_puzzle(tab)
+  tab
+}
+
+test "the album plays forward by itself, from the founders to the first litter" {
+  tab = finished()
+  expect tab.texts(css(".finale .caption p")) == [
+    "It begins with the founders, Agnes and Finn. They have Colt, Rufus and Tam.",
+    "Rufus is plain, though neither parent is.",
+  ]
+  expect names(tab, ".place:not(.unborn)") == ["Agnes", "Finn", "Colt", "Rufus", "Tam"]
+
+  wait(7s)
+  expect tab.is_visible("Colt grows up and meets Effie. They have Holly, Flint and Hugo.")
+  expect names(tab, ".unborn") == ["Bram", "Nell", "Gwen", "Digby", "Gus"]
+
+  wait(1m)
+  expect tab.texts(css(".gifts b")) == ["Nell", "Gwen", "Digby", "Gus"]
+  expect names(tab, ".unborn") == [] and tab.count(css(".bead.unknown")) == 0
+  tab.click("Play again")
+  expect tab.is_visible("Page 1 of 3")
+  wait(7s)
+  expect tab.is_visible("Page 2 of 3")
+}
+
+test "pausing, or turning a page by hand, stops the album" {
+  tab = finished()
+  tab.click("Pause")
+  wait(1m)
+  expect tab.is_visible("Page 1 of 3") and tab.is_disabled("Earlier page")
+  tab.click("Play")
+  wait(6s)
+  tab.click("Later page")
+  wait(1m)
+  expect tab.is_visible("Page 2 of 3")
+}
+
+test "a kit's beads are shown under the parent who gave them" {
+  // Agnes has only horned and curly to give, and Finn only hornless. Rufus is plain and wavy.
+  tab = finished()
+  gifts =
+    [2, 3].map(row => tab.attribute(css(".gifts:nth-child(3) > :nth-child({row})"), "aria-label"))
+  expect gifts[0] == "From the mother: plain, horned, curly"
+  expect gifts[1] == "From the father: plain, hornless, straight"
+  expect beads(tab, ".tree", "Rufus")[1] == "Horns: hornless, hiding horned"
+}
+
+test "a trait can be traced to the ancestors who carried it" {
+  // Colt is pure spotted, so Holly's plain has to be Effie's.
+  tab = finished()
+  wait(14s)
+  expect tab.texts(css(".traits button"))
+    == ["spotted", "plain", "horned", "hornless", "wavy", "curly"]
+  tab.click("plain")
+  expect tab.texts(css(".trail p")) == [
+    "Gus had plain from Holly, who had it from Effie, who brought it into the family.",
+    "Gus had plain from Bram, who brought it into the family.",
+  ]
+  expect names(tab, ".traced") == ["Effie", "Holly", "Bram", "Gus"]
+  tab.click("Earlier page")
+  expect names(tab, ".traced") == []
+}
+
+test "a ribbon is lost at each fair where a pair was refused" {
+  expect finished().texts(css(".score")) == ["Right the first time at 2 of 2 fairs."]
+
+  tab = open_tab("/", browser: "other")
+  propose(tab, "Ada", "Bram")
+  propose(tab, "Bess", "Bram")
+  finish_first_puzzle(tab)
+  expect tab.texts(css(".score"))
+    == ["Right the first time at 1 of 2 fairs. You had 2 pairs refused."]
+  expect tab.count(css(".won")) == 1
+}
