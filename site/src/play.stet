@@ -1,4 +1,5 @@
 // The game that's being played, and what the player has marked at the fair.
+import storage
 import ./rules/fairs { Pick }
 import ./rules/game { Game }
 import ./rules/genes { Gene, Sex }
@@ -6,7 +7,11 @@ import ./rules/genes { Gene, Sex }
 // This one starts gently, and has a hidden debt at its second fair.
 const first_puzzle = 161
 
-pub var current = Game(:meadow, first_puzzle)
+// The whole game is saved, and not just its number and moves, so that a later version of the page
+// that deals differently can't change what the player has seen.
+live saved = storage.slot("game", Game(:meadow, first_puzzle), on.outside_change: clear_marks())
+
+pub live current = @saved.value
 
 pub var doe: Size? = none
 pub var buck: Size? = none
@@ -42,17 +47,17 @@ pub fn toggle_cross(sex: Sex, place: Size) {
 
 pub fn propose() {
   pair = @pick else return
-  if @current.propose(pair) {
+  if @saved.change(game => game.propose(pair)) {
     clear_marks()
     Window.focus("stage")
   }
 }
 
-fn clear_marks() { (@doe, @buck, @crossed_out) = (none, none, Set()) }
-
-pub fn tend(gene: Gene) { @current.tend(gene) }
+pub fn tend(gene: Gene) { @saved.change(game => game.tend(gene)) }
 
 pub fn tuck_in() {
-  @current.tuck_in()
+  @saved.change(game => game.tuck_in())
   Window.focus("stage")
 }
+
+fn clear_marks() { (@doe, @buck, @crossed_out) = (none, none, Set()) }

@@ -1,4 +1,5 @@
 // One game, from the first litter to the founders. Only the moves here can change it.
+import json { Json }
 import random
 import ./album { Generation, Parents, Pedigree, explains, with_parents }
 import ./fairs { Fair, Order, Pick }
@@ -45,6 +46,9 @@ pub type Game {
     has_litter = at < @visits.size or @stage == :finished
     (generation.parents is not none) == has_parents and generation.litter.is_empty() != has_litter
   }
+
+// A saved game is only loaded if it meets the claims above.
+pub Game is Json
 
 // Whether all that the player had seen of `earlier` is still there in `later`.
 pub spec fn remembers(later: Game, earlier: Game) -> Bool {
