@@ -26,6 +26,9 @@ h1, h2, h3 { font-family: var(--font-heading); letter-spacing: 0 }
 .page h1 { font-size: 1.65rem; line-height: 1.15 }
 .page > main { display: grid; grid-template-columns: minmax(0, 5fr) minmax(0, 6fr); gap: 28px; align-items: start }
 
+.page > header button { border: 1px solid var(--edge); background: var(--card) }
+.puzzle { margin-right: 6px; font: italic 1rem var(--font-heading); color: var(--muted-foreground) }
+
 .panel { align-self: stretch; align-content: start; display: grid; grid-template-columns: minmax(0, 1fr); gap: 12px }
 
 @media (max-width: 940px) {

@@ -1,28 +1,46 @@
+import icons { Icon }
 import widgets/tooltips
 import ./play
 import ./views/fair { Fair }
 import ./views/finale { Finale }
+import ./views/guide { Guide }
+import ./views/new_litter { NewLitter }
 import ./views/paddock { Paddock }
 import ./views/tree { Tree }
 
 view Page() {
+  var is_starting_over = false
+  var is_reading_guide = false
+  game = play.current
+
   <div class="page light">
     <header>
       <hgroup>
         <h1>"Breeding Toward the Grandparents"</h1>
         <p>"Yesterlings live backward. You meet the kits first, and then find their parents."</p>
       </hgroup>
+      <div class="row">
+        <span class="puzzle">"{game.level.title}, litter {game.number}"</span>
+        <button on.click={@is_reading_guide = true}>
+          <Icon name={icons.book_open}/>"Field guide"
+        </button>
+        <button on.click={@is_starting_over = true}><Icon name={icons.sprout}/>"New litter"</button>
+      </div>
     </header>
     <main>
-      <Tree game={play.current}/>
+      <Tree game={game}/>
       <div class="panel">
-        match play.current.stage {
-          :choosing => <Fair game={play.current}/>
-          :tending => <Paddock game={play.current}/>
-          :finished => <Finale game={play.current}/>
+        match game.stage {
+          :choosing => <Fair game={game}/>
+          :tending => <Paddock game={game}/>
+          :finished => <Finale game={game} on.another={@is_starting_over = true}/>
         }
       </div>
     </main>
+    if @is_starting_over {
+      <NewLitter game={game} on.close={@is_starting_over = false}/>
+    }
+    if @is_reading_guide { <Guide on.close={@is_reading_guide = false}/> }
     <tooltips.Tooltips/>
   </div>
 }

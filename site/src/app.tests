@@ -23,3 +23,27 @@ test "each kit is drawn as its beads say" {
   expect tab.count(css("[data-name=Nell] .bead.unknown")) == 1
   expect beads(tab, ".tree", "Finn")[0] == "Spots: spotted, hiding plain (on papers)"
 }
+
+test "the field guide shows how every gene looks" {
+  tab = open_tab("/")
+  tab.click("Field guide")
+  expect tab.texts(css(".guide figcaption")).join(" ")
+    == "spotted spotted plain hornless hornless horned curly wavy straight ink rust honey snow "
+      + "perky-eared lop-eared perky-eared lop-eared"
+  expect tab.count(css(".guide .creature.ink")) == 1
+    and tab.count(css(".guide .creature.snow")) == 1
+  expect tab.count(css(".guide figure:nth-of-type(odd) .creature .perky")) == 4
+  expect tab.count(css(".guide figure:nth-of-type(even) .creature .lop")) == 4
+  tab.click("Close")
+  expect tab.count(css(".guide")) == 0
+}
+
+test "clicking about at random never breaks the page" {
+  set_time_limit(2m)
+  tab = open_tab("/")
+  stage = each(0..3)
+  if stage == 1 { playing.propose(tab, "Holly", "Bram") }
+  if stage == 2 { playing.finish_first_puzzle(tab) }
+  tab.run_random_steps(30)
+  expect tab.count(css(".tree")) == 1
+}

@@ -1,8 +1,9 @@
 // The game that's being played, and what the player has marked at the fair.
 import storage
 import ./rules/fairs { Pick }
-import ./rules/game { Game }
+import ./rules/game { Game, PuzzleNumber }
 import ./rules/genes { Gene, Sex }
+import ./rules/levels { Level }
 
 // This one starts gently, and has a hidden debt at its second fair.
 const first_puzzle = 161
@@ -58,6 +59,11 @@ pub fn tend(gene: Gene) { @saved.change(game => game.tend(gene)) }
 pub fn tuck_in() {
   @saved.change(game => game.tuck_in())
   Window.focus("stage")
+}
+
+pub fn start(level: Level, number: PuzzleNumber) {
+  @saved.set(Game(level, number))
+  clear_marks()
 }
 
 fn clear_marks() { (@doe, @buck, @crossed_out) = (none, none, Set()) }

@@ -9,6 +9,9 @@
 //
 // Its parents are Holly and Bram, and Holly's are Effie and Colt.
 import test_tabs { BrowserTab, css }
+import ./rules/game { Game, PuzzleNumber }
+import ./rules/levels { Level }
+import ./rules/walkthrough { play_visit, right_picks }
 
 pub fn names(tab: BrowserTab, within: Str) -> List<Text> { tab.texts(css("{within} .name b")) }
 
@@ -58,4 +61,24 @@ pub fn finish_first_puzzle(tab: BrowserTab) {
   tend(tab)
   propose(tab, "Effie", "Colt")
   tend(tab)
+}
+
+pub fn start(tab: BrowserTab, level: Str, number: Int) {
+  tab.click("New litter")
+  tab.click(level)
+  tab.type("Litter number", "{number}")
+  tab.click("Meet the kits")
+}
+
+// Plays a whole puzzle, with a copy of the game on the side to look up the answers in.
+pub fn play_through(tab: BrowserTab, level: Level, number: PuzzleNumber) {
+  start(tab, level.title, number)
+  var game = Game(level, number)
+  for _ in 0..level.visits {
+    answer = right_picks(game).last() else panic("the fair has no answer")
+    fair = game.visit().fair
+    propose(tab, fair.does[answer.doe].name, fair.bucks[answer.buck].name)
+    tend(tab)
+    play_visit(edit game)
+  }
 }

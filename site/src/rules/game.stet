@@ -86,6 +86,9 @@ pub fn Game.at(self) -> Size { @visits.size - 1 }
 
 pub fn Game.visit(self) -> read Visit { @visits[@at()] }
 
+// Whether starting over would lose anything.
+pub fn Game.is_under_way(self) -> Bool { @stage == :tending or (@stage == :choosing and @at() > 0) }
+
 // Accepts a pair from the fair as the next parents, if genes can explain the album with them in it.
 pub fn Game.propose(edit self, pick: Pick) -> ignorable Bool {
   spec earlier = old self

@@ -16,7 +16,7 @@ header { justify-content: space-between }
 h2 { margin: 0; font-size: 1.35rem; outline: none }
 h3 { margin: 0 0 6px; font-size: 1.05rem }
 p { margin: 0 }
-button { background: var(--card) }
+button:not(.primary) { background: var(--card) }
 .folio { margin-right: 6px; font-size: .85rem; color: var(--muted-foreground) }
 
 .photograph { margin: 0; padding: 10px; background: white; box-shadow: 0 2px 8px #4a332840; rotate: -.6deg; animation: turn .8s ease-out }

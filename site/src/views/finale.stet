@@ -9,7 +9,7 @@ import ./beads { Bead }
 import ./creature { Creature }
 import ./meadow { Meadow }
 
-pub view Finale(game: Game) {
+pub view Finale(game: Game, on.another) {
   live chapter = story.chapter(game, playback.at)
 
   <section class="finale" aria-label="The family album">
@@ -25,7 +25,10 @@ pub view Finale(game: Game) {
       </div>
     }
     if playback.at == 0 { <DebtsPaid/> }
-    <Ribbons game={game}/>
+    <footer>
+      <Ribbons game={game}/>
+      <button class="primary" on.click={on.another()}>"Meet another litter"</button>
+    </footer>
   </section>
 }
 
@@ -124,15 +127,13 @@ view Ribbons(game: Game) {
   won = game.visits.count(visit => visit.refused.is_empty())
   refusals = game.visits.sum(visit => visit.refused.size)
 
-  <footer>
-    <span class="ribbons" aria-hidden="true">
-      for at, visit in game.visits key at {
-        <span class.won={visit.refused.is_empty()}><Icon name={icons.award}/></span>
-      }
-    </span>
-    <p class="score">
-      "Right the first time at {won} of {game.visits.size} fairs."
-      if refusals > 0 { " You had {refusals.with_noun("pair", "pairs")} refused." }
-    </p>
-  </footer>
+  <span class="ribbons" aria-hidden="true">
+    for at, visit in game.visits key at {
+      <span class.won={visit.refused.is_empty()}><Icon name={icons.award}/></span>
+    }
+  </span>
+  <p class="score">
+    "Right the first time at {won} of {game.visits.size} fairs."
+    if refusals > 0 { " You had {refusals.with_noun("pair", "pairs")} refused." }
+  </p>
 }

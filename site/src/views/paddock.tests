@@ -52,3 +52,20 @@ test "a pair that fits the kits is still refused if the founders couldn't have h
       + "The founders can't hand that down.",
   ]
 }
+
+test "a gene that wasn't tended keeps its debt, and the ledger warns of it" {
+  tab = open_tab("/")
+  playing.start(tab, "Moor", 5)
+  propose(tab, "Rosa", "Tam")
+  tend(tab)
+
+  // Opal is horned, so hornless Gus hides that, but nobody rubs his brow.
+  propose(tab, "Maud", "Gus")
+  tab.click("Bathe them")
+  tab.click("Part their wool")
+  expect tab.is_disabled("Rub their brows")
+  tab.click(css(".onward"))
+  expect beads(tab, ".tree", "Gus")[1] == "Horns: hornless, and may hide horned"
+  expect tab.texts(css(".unchecked")) == ["You didn't check what Gus hides."]
+  expect tab.count(css("[data-gene=horns] .unchecked")) == 1
+}

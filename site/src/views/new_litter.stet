@@ -1,0 +1,63 @@
+// The dialog that starts another puzzle.
+import widgets/dialog { Dialog }
+import ../play
+import ../rules/game { Game, PuzzleNumber, max_number }
+import ../rules/levels { Level }
+
+pub view NewLitter(game: Game, on.close) {
+  var level = suggested_level(game)
+  var number: PuzzleNumber? = 1 + Random.below(max_number)
+
+  fn start() {
+    play.start(@level, @number else return)
+    on.close()
+  }
+
+  <Dialog aria-label="A new litter" on.close={on.close()}>
+    <form on.submit={start()}>
+      <h2>"A new litter"</h2>
+      <fieldset>
+        <legend class="sr-only">"Breed"</legend>
+        for choice in Level.all {
+          <label class="level">
+            <input
+              type="radio"
+              name="level"
+              aria-label={choice.title}
+              checked={@level == choice}
+              on.change={@level = choice}
+            />
+            <span>
+              <b>{choice.title}</b>
+              "{choice.adds}."
+              <small>"{choice.gene_count} genes, {choice.visits} fairs"</small>
+            </span>
+          </label>
+        }
+      </fieldset>
+      <label>
+        "Litter number"
+        <input inputmode="numeric" aria-label="Litter number" value={edit @number}/>
+        <small>
+          "From 1 to {max_number}. A friend who enters the same one meets the same litter."
+        </small>
+      </label>
+      if game.is_under_way() {
+        <p class="alert warning">"This replaces the game that you're playing."</p>
+      }
+      <footer>
+        <button type="button" on.click={on.close()}>"Cancel"</button>
+        <button class="primary" disabled={@number is none}>"Meet the kits"</button>
+      </footer>
+    </form>
+  </Dialog>
+}
+
+// After a finished game, that's the next harder one.
+fn suggested_level(game: Game) -> Level {
+  if game.stage == :finished {
+    Level.all.get(Int(game.level) + 1) else game.level
+  } else {
+    game.level
+  }
+}

@@ -1,0 +1,56 @@
+import test_tabs { css, open_tab }
+import ../playing { choose, finish_first_puzzle, names, propose }
+
+with test_tabs
+
+const warning = "This replaces the game that you're playing."
+
+test "a new litter replaces the game, and its marks" {
+  tab = open_tab("/")
+  choose(tab, "Ada")
+  tab.click("Cross out Elm")
+  playing.start(tab, "Moor", 5)
+  expect tab.is_visible("Moor, litter 5") and tab.is_visible("Visit 1 of 3")
+  expect names(tab, ".tree") == ["Thea", "Bram", "Alder", "Ada", "Fern", "Perry"]
+  playing.start(tab, "Meadow", 161)
+  expect names(tab, ".vacancy") == [] and names(tab, ".crossed-out") == []
+}
+
+test "a game that's under way gets a warning, and canceling keeps it" {
+  tab = open_tab("/")
+  tab.click("New litter")
+  expect not tab.is_visible(warning)
+  tab.press("escape")
+
+  propose(tab, "Holly", "Bram")
+  tab.click("New litter")
+  expect tab.is_visible(warning)
+  tab.click("Cancel")
+  expect tab.is_visible("Holly and Bram fit the family")
+}
+
+test "a litter needs a number in range" {
+  tab = open_tab("/")
+  tab.click("New litter")
+  for number in ["", "0", "100000", "ewe"] {
+    tab.type("Litter number", number)
+    expect tab.is_disabled("Meet the kits")
+  }
+
+  tab.type("Litter number", "99999")
+  tab.click("Meet the kits")
+  expect tab.is_visible("Meadow, litter 99999")
+}
+
+test "the album offers a harder litter, and the next album starts from its first page" {
+  tab = open_tab("/")
+  finish_first_puzzle(tab)
+  tab.click("Later page")
+  tab.click("Meet another litter")
+  expect tab.is_checked("Moor")
+  tab.click("Cancel")
+
+  playing.play_through(tab, :mountain, 7)
+  expect tab.is_visible("Page 1 of 5") and tab.is_visible("Pause")
+  expect tab.count(css(".tree .place")) == 22
+}
