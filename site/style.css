@@ -12,6 +12,7 @@ body {
   --foreground: #3a2a20;
   --muted-foreground: #6b5945;
   --card: #fffcf4;
+  --popover: #fffcf4;
   --edge: #dccaa5;
   --branch: #a98c62;
   --red: #c23b30;
@@ -19,6 +20,7 @@ body {
   --radius: 10px;
 }
 
+dialog h2 { font-size: 1.35rem }
 h1, h2, h3 { font-family: var(--font-heading); letter-spacing: 0 }
 
 .page { max-width: 1320px; margin: 0 auto; padding: 14px 24px 40px }
@@ -34,6 +36,12 @@ h1, h2, h3 { font-family: var(--font-heading); letter-spacing: 0 }
 @media (max-width: 940px) {
   .page { padding: 12px 10px 32px }
   .page > main { grid-template-columns: minmax(0, 1fr); gap: 18px }
+  .panel.leading { order: -1 }
+}
+
+@media (max-width: 520px) {
+  .page h1 { font-size: 1.3rem }
+  .puzzle { font-size: .88rem; margin: 0 }
 }
 
 @media (prefers-reduced-motion: reduce) {

@@ -29,7 +29,7 @@ view Page() {
     </header>
     <main>
       <Tree game={game}/>
-      <div class="panel">
+      <div class="panel" class.leading={game.stage != :choosing}>
         match game.stage {
           :choosing => <Fair game={game}/>
           :tending => <Paddock game={game}/>

@@ -47,3 +47,14 @@ test "clicking about at random never breaks the page" {
   tab.run_random_steps(30)
   expect tab.count(css(".tree")) == 1
 }
+
+test "every stage of the largest puzzle fits a phone" {
+  set_time_limit(2m)
+  tab = open_tab("/")
+  tab.resize(360, 740)
+  playing.start(tab, "Mountain", 7)
+  expect not tab.overflows_horizontally(css("html"))
+  expect not tab.overflows_horizontally(css(".stall:first-child:has(.doe)"))
+  playing.play_through(tab, :mountain, 7)
+  expect not tab.overflows_horizontally(css("html"))
+}

@@ -94,8 +94,12 @@ pub fn generation(at: Int, founders_at: Int) -> Text {
   if at == 0 { "The parents" } else { "The {"great-".repeat(at - 1)}grandparents" }
 }
 
+pub fn heir_rule(line: Sex, distance: Int) -> Text {
+  "The {parent(line)} has to be the founders' {kin(line, distance)}."
+}
+
 // What an animal is to its ancestors, this many generations up.
-pub fn kin(sex: Sex, distance: Int) -> Text {
+fn kin(sex: Sex, distance: Int) -> Text {
   child = if sex == :doe { "daughter" } else { "son" }
   if distance == 1 { "{child}" } else { "{"great-".repeat(distance - 2)}grand{child}" }
 }

@@ -1,5 +1,6 @@
-.beads { display: flex; justify-content: center; gap: 3px }
-.gene { display: grid; gap: 3px }
+/* The beads shrink to fit a narrow card. */
+.beads { display: flex; justify-content: center; gap: 3px; width: 100%; --bead: 100% }
+.gene { display: grid; flex: 0 1 21px; gap: 3px; min-width: 0 }
 .second { display: block; border-radius: 50% }
 
 /* A second bead that's known from papers has a gold ring, and a debt has a red one. */
@@ -12,12 +13,12 @@
   display: block;
   flex: none;
   width: var(--bead, 19px);
-  height: var(--bead, 19px);
+  aspect-ratio: 1;
   stroke-linecap: round;
   stroke-linejoin: round;
 }
 
-.bead circle, .bead path.half { fill: var(--glass); stroke: #4a332880; stroke-width: 1 }
+.bead circle, .bead path.wedge { fill: var(--glass); stroke: #4a332880; stroke-width: 1 }
 .bead path { fill: none; stroke: var(--glyph, white); stroke-width: 1.7 }
 
 /* Within a gene, a dark bead hides a pale one. */
@@ -36,6 +37,5 @@
 .unknown { --glass: transparent; --glyph: #87765f }
 
 .bead.spotted path { stroke-width: 4.2 }
-.bead.horned path, .bead.hornless path { fill: var(--glyph, white); stroke-width: .8 }
-.bead.lop path { stroke-width: 2.6 }
+.bead:is(.horned, .hornless, .perky, .lop) path { fill: var(--glyph, white); stroke-width: .8 }
 .bead.unknown circle { stroke-dasharray: 2.5 2.6 }

@@ -1,4 +1,5 @@
 // Draws genes as beads, with a column for each gene and the copy that shows on top.
+import math
 import ../rules/genes { Allele }
 import ../rules/readings { Reading }
 import ../rules/words
@@ -34,11 +35,7 @@ pub view Bead(allele: Allele) {
 
 // A copy that's known to be one of these.
 pub view BeadOf(alleles: [Allele]) {
-  match alleles {
-    [only] => <Bead allele={only}/>
-    [first, .., last] => <SplitBead left={first} right={last}/>
-    [] => {}
-  }
+  if alleles is [only] { <Bead allele={only}/> } else { <SplitBead alleles={alleles}/> }
 }
 
 pub view UnknownBead() {
@@ -48,12 +45,22 @@ pub view UnknownBead() {
   </svg>
 }
 
-// A coat that's known to be somewhere between two colors.
-pub view SplitBead(left: Allele, right: Allele) {
-  <svg class="bead split" viewBox="-10 -10 20 20" aria-hidden="true">
-    <path class="half {left.name}" d="M0-9.3a9.3 9.3 0 0 0 0 18.6z"/>
-    <path class="half {right.name}" d="M0-9.3a9.3 9.3 0 0 1 0 18.6z"/>
+// Only a coat can be narrowed to several alleles, so each gets a wedge of its color.
+view SplitBead(alleles: [Allele]) {
+  <svg class="bead" viewBox="-10 -10 20 20" aria-hidden="true">
+    for at, allele in alleles key at {
+      <path
+        class="wedge {allele.name}"
+        d="M0 0L{rim(at, alleles.size)}A9.3 9.3 0 0 1 {rim(at + 1, alleles.size)}z"
+      />
+    }
   </svg>
+}
+
+// The point that's `step` steps of `steps` round a bead's edge.
+fn rim(step: Int, steps: Int) -> Text {
+  angle = math.tau * F64(step) / F64(steps)
+  "{(-9.3 * angle.sin()).to_fixed(2)} {(9.3 * angle.cos()).to_fixed(2)}"
 }
 
 table glyph(allele: Allele) -> Str {
@@ -64,8 +71,8 @@ table glyph(allele: Allele) -> Str {
   :curly                           => "M0 .5a1.5 1.5 0 1 1 2-1.2a3.4 3.4 0 1 1-6.6-1.4a5 5 0 0 1 8.6-2"
   :straight                        => "M-3.6-4v8M0-5v10M3.6-4v8"
   :ink or :rust or :honey or :snow => ""
-  :perky                           => "M-5 4l1.5-9l2.5 9M5 4l-1.5-9l-2.5 9"
-  :lop                             => "M-4.5 4.5v-5a4.5 4 0 0 1 9 0v5"
+  :perky                           => "M-1.5 5C-7 1-6-5-4.5-6C-1.5-4-.5 1-1.5 5zM1.5 5C7 1 6-5 4.5-6C1.5-4 .5 1 1.5 5z"
+  :lop                             => "M-1-4.5C-6-5-7.5 3-5.5 5C-2.5 4-2.5-1-1-4.5zM1-4.5C6-5 7.5 3 5.5 5C2.5 4 2.5-1 1-4.5z"
   :y                               => "M-3-4l3 4l3-4M0 0v4.5"
 }
 

@@ -65,3 +65,19 @@ h2 small { margin-left: 10px; font: .82rem var(--font-sans); color: var(--muted-
 .gate button { flex: none }
 .verdict { flex: 1; font-size: .88rem; line-height: 1.3 }
 .verdict p { margin: 0 }
+
+.founders { display: none; grid-template-columns: 1fr 1fr 1fr; align-items: center; gap: 10px; padding: 8px 12px; border: 3px double #b78b35; border-radius: 12px; background: #fbf0d2 }
+.founders p { margin: 0; font-size: .82rem; line-height: 1.25 }
+.founders b { display: block; font-family: var(--font-heading); text-align: center }
+
+@media (max-width: 940px) {
+  .founders { display: grid }
+}
+
+@media (max-width: 520px) {
+  .pen { gap: 4px; padding: 0 5px 6px }
+  .animal { padding: 14px 1px 6px }
+  .cross { top: 0; right: 0 }
+  .gate { flex-direction: column; align-items: stretch }
+  .verdict { font-size: .82rem }
+}

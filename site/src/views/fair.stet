@@ -6,6 +6,7 @@ import ../rules/game { Game }
 import ../rules/genes { Sex }
 import ../rules/readings { Subject }
 import ../rules/words
+import ./beads { Beads }
 import ./ledger { Ledger }
 import ./portrait { Portrait }
 
@@ -13,6 +14,7 @@ pub view Fair(game: Game) {
   live accounts = readings.accounts(game)
 
   <Ledger accounts={@accounts}/>
+  if game.level.visits - game.at() <= 2 { <Founders game={game}/> }
   <section class="fair" aria-label="The fair">
     <div class="awning">
       <h2 id="stage" tabindex="-1">
@@ -28,6 +30,19 @@ pub view Fair(game: Game) {
     }
     <Gate game={game}/>
   </section>
+}
+
+// On a narrow screen the top of the tree is far away, so the founders are repeated here once
+// they're near enough to rule anyone out.
+view Founders(game: Game) {
+  <aside class="founders" aria-label="The founders">
+    <p>{words.heir_rule(game.album[game.at()].line, game.level.visits - game.at())}</p>
+    for sex in Sex.all {
+      if readings.parent(game, game.level.visits, sex) is some(founder) {
+        <div><b>{founder.card.name}</b><Beads readings={founder.readings}/></div>
+      }
+    }
+  </aside>
 }
 
 view Stall(subject: Subject, place: Size) {

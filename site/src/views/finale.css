@@ -48,3 +48,12 @@ figcaption { display: flex; align-items: end; padding-top: 6px; --bead: 17px }
 
 @keyframes turn { from { opacity: 0; transform: perspective(900px) rotateY(-24deg); transform-origin: 0 50% } }
 @keyframes born { from { opacity: 0; transform: scale(.2) } }
+
+@media (max-width: 520px) {
+  .finale { padding: 10px; border-left-width: 8px }
+  .photograph { padding: 6px }
+  figcaption { --bead: 11px }
+  .givers { gap: 1px; font-size: .56rem }
+  .gifts { font-size: .8rem }
+  .gifts span { gap: 0 }
+}

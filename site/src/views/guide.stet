@@ -3,7 +3,7 @@ import widgets/dialog { Dialog }
 import ../rules/cards { Card }
 import ../rules/genes { Allele, Gene, Pair, Sex, per_gene }
 import ../rules/words
-import ./beads { Bead, SplitBead, UnknownBead }
+import ./beads { Bead, BeadOf, UnknownBead }
 import ./creature { Creature }
 
 pub view Guide(on.close) {
@@ -38,7 +38,7 @@ view Key() {
     <li>
       <span class="ring red"><Bead allele={:horned}/></span>"A hidden debt, found by tending."
     </li>
-    <li><SplitBead left={:honey} right={:snow}/>"One of these coats, or one between them."</li>
+    <li><BeadOf alleles={[:rust, :honey, :snow]}/>"Known to be one of these coats."</li>
   </ul>
 }
 

@@ -20,3 +20,8 @@ h2 { margin: 0; font-size: 1.35rem; outline: none }
 .finding.debt { color: #a52a20; font-weight: 600 }
 
 .onward { justify-self: end }
+
+@media (max-width: 520px) {
+  .work { padding: 12px }
+  .chore { gap: 8px; padding: 8px }
+}

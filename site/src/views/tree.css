@@ -59,3 +59,13 @@
 .unborn > :global(*) { opacity: .12; filter: grayscale(1) }
 .place > :global(*) { transition: opacity .9s, filter .9s }
 .traced { border-color: var(--red); box-shadow: 0 0 0 3px var(--red); background: #fff1e4 }
+
+@media (max-width: 520px) {
+  .place { margin-inline: 2px; padding: 6px 3px }
+  .vacancy { min-height: 124px }
+  .vacancy p { padding: 0; font-size: .72rem }
+  .vacancy p b { font-size: 1.8rem }
+  .caption { padding: 0 6px; font-size: .76rem }
+  .caption b { font-size: .9rem }
+  .branches { height: 16px }
+}

@@ -134,6 +134,5 @@ fn kit_positions(game: Game, at: Size) -> List<Int> {
 
 fn whereabouts(game: Game, at: Size) -> Text {
   if at > game.at() { return "Not met yet." }
-  heir = words.parent(game.album[at].line)
-  "The {heir} has to be the founders' {words.kin(game.album[at].line, game.level.visits - at)}."
+  words.heir_rule(game.album[at].line, game.level.visits - at)
 }
