@@ -10,6 +10,7 @@
 // Its parents are Holly and Bram, and Holly's are Effie and Colt.
 import test_tabs { BrowserTab, css }
 import ./rules/game { Game, PuzzleNumber }
+import ./rules/genes { Allele, Gene }
 import ./rules/levels { Level }
 import ./rules/walkthrough { play_visit, right_picks }
 
@@ -81,4 +82,21 @@ pub fn play_through(tab: BrowserTab, level: Level, number: PuzzleNumber) {
     tend(tab)
     play_visit(edit game)
   }
+}
+
+// What each of these beads is drawn as. One that's split lists its colors.
+pub fn drawn_beads(tab: BrowserTab, selectors: [Str]) -> List<Text> {
+  selectors.map(bead => {
+    if tab.count(css("{bead}.unknown")) > 0 { return "?" }
+    Allele.all
+      .filter(allele => tab.count(css("{bead}.{allele.name}, {bead} .wedge.{allele.name}")) > 0)
+      .map(allele => allele.name)
+      .join("|")
+  })
+}
+
+// The two beads that are drawn for one gene of an animal in the tree.
+pub fn drawn_pair(tab: BrowserTab, name: Str, gene: Gene) -> List<Text> {
+  column = ".tree [data-name={name}] .gene:nth-child({Int(gene) + 1})"
+  drawn_beads(tab, ["{column} > .bead", "{column} .second > .bead"])
 }

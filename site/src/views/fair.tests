@@ -63,3 +63,22 @@ test "the right pair takes its place in the tree" {
   expect names(tab, ".tree") == ["Agnes", "Finn", "Holly", "Bram", "Nell", "Gwen", "Digby", "Gus"]
   expect tab.count(css(".vacancy")) == 0 and tab.count(css(".pen")) == 0
 }
+
+test "the ledger's beads are the ones that its words name" {
+  tab = open_tab("/")
+  beads = [1, 2].map(at => "[data-gene=fleece] li:first-child .bead:nth-child({at})")
+  expect playing.drawn_beads(tab, [beads[0], beads[1]]) == ["curly", "straight"]
+  expect tab.count(css("[data-gene=horns] li:first-child .bead.horned")) == 2
+  expect tab.count(css("[data-gene=horns] li:last-child .bead")) == 1
+}
+
+test "the founders are repeated at the fair once they can rule anyone out" {
+  tab = open_tab("/")
+  tab.resize(390, 800)
+  playing.start(tab, "Moor", 5)
+  expect tab.count(css(".founders")) == 0
+  propose(tab, "Rosa", "Tam")
+  playing.tend(tab)
+  expect tab.texts(css(".founders p")) == ["The father has to be the founders' grandson."]
+  expect tab.texts(css(".founders b")) == ["Thea", "Bram"]
+}

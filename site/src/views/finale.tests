@@ -47,6 +47,7 @@ test "a kit's beads are shown under the parent who gave them" {
   tab = finished()
   gifts =
     [2, 3].map(row => tab.attribute(css(".gifts:nth-child(3) > :nth-child({row})"), "aria-label"))
+  expect tab.texts(css(".givers span")) == ["from Agnes", "from Finn"]
   expect gifts[0] == "From the mother: plain, horned, curly"
   expect gifts[1] == "From the father: plain, hornless, straight"
   expect beads(tab, ".tree", "Rufus")[1] == "Horns: hornless, hiding horned"

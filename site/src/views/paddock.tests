@@ -69,3 +69,21 @@ test "a gene that wasn't tended keeps its debt, and the ledger warns of it" {
   expect tab.texts(css(".unchecked")) == ["You didn't check what Gus hides."]
   expect tab.count(css("[data-gene=horns] .unchecked")) == 1
 }
+
+test "a gene that was tended gets no warning, even if it's still open" {
+  tab = open_tab("/")
+  playing.start(tab, "Moor", 5)
+  propose(tab, "Rosa", "Tam")
+  tend(tab)
+  expect beads(tab, ".tree", "Rosa")[0] == "Spots: spotted, and may hide plain"
+  expect tab.count(css(".unchecked")) == 0
+}
+
+test "the paddock names the heir, on whichever side the line runs" {
+  tab = open_tab("/")
+  propose(tab, "Holly", "Bram")
+  expect tab.has_text(css(".lead"), "Holly's parents will owe it")
+  tend(tab)
+  propose(tab, "Effie", "Colt")
+  expect tab.has_text(css(".lead"), "Colt's parents will owe it")
+}

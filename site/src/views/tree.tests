@@ -1,0 +1,52 @@
+import test_tabs { BrowserTab, css, open_tab }
+import ../playing { drawn_pair, finish_first_puzzle, propose }
+
+with test_tabs
+
+fn branches(tab: BrowserTab, row: Int) -> Text? {
+  tab.attribute(css(".branches:nth-of-type({row}) path"), "d")
+}
+
+test "the branches run from each couple to their own kits" {
+  tab = open_tab("/")
+  expect branches(tab, 1) == "M4 0v1M3 1H4M3 1v1" and branches(tab, 2) == "M2 0v1M2 1H5M5 1v1"
+
+  finish_first_puzzle(tab)
+  expect branches(tab, 1) == "M4 0v1M3 1H7M3 1v1M5 1v1M7 1v1"
+  expect branches(tab, 2) == "M2 0v1M1 1H5M1 1v1M3 1v1M5 1v1"
+  expect branches(tab, 3) == "M6 0v1M1 1H7M1 1v1M3 1v1M5 1v1M7 1v1"
+}
+
+test "an heir stands beside its littermates, and its mate on the outside" {
+  tab = open_tab("/")
+  finish_first_puzzle(tab)
+  for row in [["Effie", "Colt", "Rufus", "Tam"], ["Flint", "Hugo", "Holly", "Bram"]] {
+    lefts = row.map(name => tab.bounding_box(css(".tree [data-name={name}]")).x)
+    expect lefts == lefts.sorted()
+  }
+}
+
+test "each generation is named for what it is to the first litter" {
+  tab = open_tab("/")
+  playing.start(tab, "Mountain", 7)
+  expect tab.texts(css(".caption b")) == [
+    "The founders",
+    "The great-great-grandparents",
+    "The great-grandparents",
+    "The grandparents",
+    "The parents",
+  ]
+  expect tab.has_text(css(".tree"), "The mother has to be the founders' great-great-granddaughter.")
+}
+
+test "the bead that shows is on top, and a debt of either of two coats is drawn as both" {
+  tab = open_tab("/")
+  playing.start(tab, "Moor", 6)
+  expect drawn_pair(tab, "Thea", :coat) == ["ink", "rust"]
+
+  // Daisy is honey, so each ink parent hides honey or snow.
+  propose(tab, "Juno", "Elm")
+  expect drawn_pair(tab, "Juno", :coat) == ["ink", "?"]
+  tab.click("Part their wool")
+  expect drawn_pair(tab, "Juno", :coat) == ["ink", "honey|snow"]
+}
