@@ -53,7 +53,32 @@ pub fn heir(album: [Generation], at: Int) -> Card? {
 
 // The album as it would be with these parents in generation `at`.
 pub fn with_parents(album: [Generation], at: Size, parents: Parents) -> List<Generation> {
+  claim result == album.with_item_at(at, Generation { ..album[at], parents })
+
   var proposed: List<Generation> = copy album
   proposed[at].parents = parents
   proposed
+}
+
+// `explains` is a definition, which could be wrong. So here are two things that no heredity fan
+// would forgive, stated without it. Neither is ever in an album that genes explain.
+pub proof fn no_trait_comes_from_nowhere(
+  pedigree: Pedigree,
+  album: [Generation],
+  at: Size,
+  kit: Card,
+) {
+  require explains(pedigree, album) and at < album.size
+  require album[at].litter.has(kit) or heir(album, at - 1) == kit
+
+  claim if album[at].parents is some(parents) {
+    (mother, father) = (parents.mother.clues, parents.father.clues)
+    not (kit.clues.spots == :shows(:spotted)
+      and mother.spots == :shows(:plain)
+      and father.spots == :shows(:plain))
+  }
+
+  claim if album[at].parents is some(parents) and kit.clues.horns == :shows(:horned) {
+    every sex: Sex { parents.of(sex).clues.horns != :both(:hornless, :hornless) }
+  }
 }

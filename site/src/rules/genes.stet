@@ -102,6 +102,10 @@ pub fn Pair.stronger(self) -> Allele {
 }
 
 pub fn Pair.weaker(self) -> Allele {
+  claim Int(@stronger()) <= Int(result)
+  claim (@stronger(), result) == (@from_mother, @from_father)
+    or (result, @stronger()) == (@from_mother, @from_father)
+
   if Int(@from_mother) <= Int(@from_father) { @from_father } else { @from_mother }
 }
 
