@@ -72,12 +72,6 @@ pub fn Gene.pairs(self, sex: Sex) -> List<Pair> {
   pairs = combine(alleles, alleles, (from_mother, from_father) => Pair { from_mother, from_father })
   prove every pair: Pair {
     if pair.suits(self, sex) { pairs.has(pair) }
-  } by {
-    prove alleles.has(pair.from_mother)
-    prove alleles.has(pair.from_father)
-    prove every from_father in alleles {
-      pairs.has(Pair { from_mother: pair.from_mother, from_father })
-    }
   }
 
   pairs.filter(pair => pair.suits(self, sex))

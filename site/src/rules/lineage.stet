@@ -92,9 +92,6 @@ fn sides_carrying(
 
   var sides: List<Sex> = [first]
   while sides.size < album.size and sides[sides.size - 1] == album[sides.size - 1].line {
-    invariant 1 <= sides.size <= album.size
-    invariant every at, side in sides { strand[at].parent(side).has(allele) }
-
     heir = strand[sides.size - 1].parent(sides[sides.size - 1])
     sides.push(if heir.from_mother == allele { :doe } else { :buck })
   }

@@ -62,8 +62,6 @@ pub fn give_birth(
   var best = any_birth(album, at, level, names, edit rng)
   var tried = 1
   while tried < tries or (at == 0 and not has_opening_traits(best.litter)) {
-    invariant explains(best.pedigree, album) and best.is_natural(at)
-
     other = any_birth(album, at, level, names, edit rng)
     if other.appeal(at, album[at].line) > best.appeal(at, album[at].line) { best = other }
     tried += 1

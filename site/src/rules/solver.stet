@@ -27,15 +27,10 @@ pub fn couples(album: [Generation], gene: Gene, at: Size) -> List<Couple> {
   line = album[at - 1].line
   younger = couples(album, gene, at - 1)
   heirs = pairs_of(line, younger)
+
+  // All that a generation needs to know of those below it is which pairs its heir could have.
   prove every couple in fitting {
     heirs.any(heir => couple.can_have(heir)) == can_stand(couple, album, gene, at)
-  } by {
-    prove heirs.any(heir => couple.can_have(heir))
-      == younger.any(below => couple.can_have(below.parent(line)))
-    if younger.first_where(below => couple.can_have(below.parent(line))) is some(below) {
-      prove can_stand(below, album, gene, at - 1)
-      prove can_stand(couple, album, gene, at)
-    }
   }
 
   fitting.filter(couple => heirs.any(heir => couple.can_have(heir)))
@@ -64,9 +59,6 @@ fn fitting_couples(generation: Generation, gene: Gene) -> List<Couple> {
   all = combine(mothers, fathers, (mother, father) => Couple { mother, father })
   prove every couple: Couple {
     if generation.fits(gene, couple) { all.has(couple) }
-  } by {
-    prove mothers.has(couple.mother) and fathers.has(couple.father)
-    prove every father in fathers { all.has(Couple { mother: couple.mother, father }) }
   }
 
   all.filter(couple => generation.fits(gene, couple))
