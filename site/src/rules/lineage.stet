@@ -1,6 +1,6 @@
 // The finished family, with everyone's real genes, and the way that each trait came down.
 import random
-import ./album { Generation, Pedigree, explains, explains_youngest }
+import ./album { Generation, Parents, Pedigree, explains, explains_youngest }
 import ./cards { Card }
 import ./genes { Allele, Couple, Gene, Pair, PerGene, Sex, per_gene }
 import ./lists { pick }
@@ -33,6 +33,15 @@ pub fn Household.parent(self, sex: Sex) -> read Life {
 pub fn Household.of(album: [Generation], pedigree: Pedigree, at: Size) -> Household {
   require at < album.size and explains(pedigree, album)
 
+  // The parents have the pedigree's own genes, so the heir's come from the household above.
+  claim every gene: Gene {
+    Couple { mother: result.mother.genome.at(gene), father: result.father.genome.at(gene) }
+      == pedigree.at(gene)[at]
+  }
+
+  claim album[at].parents == Parents { mother: result.mother.card, father: result.father.card }
+  claim result.litter.map(kit => kit.card) == album[at].litter
+
   parents = album[at].parents else panic("the album isn't finished")
   couples = per_gene(gene => pedigree.at(gene)[at])
   Household {
@@ -45,6 +54,7 @@ pub fn Household.of(album: [Generation], pedigree: Pedigree, at: Size) -> Househ
 // The seed comes from the kit's name, so it has the same genes whenever it's asked about.
 fn born_to(couples: PerGene<Couple>, kit: Card) -> Life {
   proved require every gene: Gene { kit.could_be_born_to(gene, couples.at(gene)) }
+  claim result.card == kit
   claim every gene: Gene { couples.at(gene).can_have(result.genome.at(gene)) }
 
   var rng = random.new(kit.name.bytes.sum(byte => Int(byte)))

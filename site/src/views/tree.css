@@ -50,7 +50,7 @@
 
 @keyframes arrive { from { opacity: 0; transform: translateY(-12px) } }
 
-.vacancy { display: grid; place-items: center; min-height: 166px; border: 2px dashed var(--branch); padding: 7px 3px; background: #fbf6e9 }
+.vacancy { display: grid; place-items: center; min-height: 170px; border: 2px dashed var(--branch); padding: 7px 3px; background: #fbf6e9 }
 .vacancy.refused { border-color: var(--red) }
 .vacancy p { margin: 0; padding: 0 6px; text-align: center; font-size: .8rem; line-height: 1.3; color: var(--muted-foreground) }
 .vacancy p b { display: block; font: 2.6rem/1.2 var(--font-heading); color: var(--branch) }
