@@ -1,0 +1,96 @@
+// What a chore tells the player, in the paddock, the tree and the next ledger.
+import test_tabs { BrowserTab, css, open_tab }
+import ../playing { beads, drawn_pair, propose, start, tend }
+
+with test_tabs
+
+// Takes each of these pairs in turn, and stops before the last one's chores.
+fn paddock_of(level: Str, number: Int, pairs: [(Str, Str)]) -> BrowserTab {
+  tab = open_tab("/")
+  start(tab, level, number)
+  for visit, (doe, buck) in pairs {
+    if visit > 0 { tend(tab) }
+    propose(tab, doe, buck)
+  }
+
+  tab
+}
+
+test "a plain founder's spotted son has to be hiding plain" {
+  tab = paddock_of("Meadow", 52, [("Greta", "Cob"), ("Maud", "Ezra")])
+  tab.click("Bathe them")
+  expect tab.texts(css(".finding")) == [
+    "Maud isn't certain to be hiding anything.",
+    "Ezra looks spotted, but has to be hiding plain.",
+  ]
+  expect beads(tab, ".tree", "Ezra")[0] == "Spots: spotted, hiding plain (a debt)"
+}
+
+test "pure founders have a pure son, which leaves the debt to his mate" {
+  tab = paddock_of("Meadow", 82, [("Lark", "Quill"), ("Una", "Hob")])
+  expect drawn_pair(tab, "Hob", :horns) == ["hornless", "?"]
+  tab.click("Rub their brows")
+  expect tab.texts(css(".finding"))
+    == ["Una looks hornless, but has to be hiding horned.", "Hob has to be pure hornless."]
+  expect drawn_pair(tab, "Hob", :horns) == ["hornless", "hornless"]
+  expect beads(tab, ".tree", "Hob")[1] == "Horns: pure hornless (a debt)"
+}
+
+test "the founders settle a grandson's copy, and the next ledger has it" {
+  tab = paddock_of("Meadow", 153, [("Violet", "Dill")])
+  tab.click("Bathe them")
+  expect tab.texts(css(".finding"))
+    == ["Violet is pure spotted, as you knew.", "Dill looks spotted, but has to be hiding plain."]
+
+  tab.click("Rub their brows")
+  tab.click(css(".onward"))
+  for _ in 0..2 {
+    expect tab.texts(css("[data-gene=spots] .debt"))[0] == "spotted from one, plain from the other"
+    expect tab.texts(css("[data-gene=spots] li small"))[0] == "Dill"
+    tab.reload()
+  }
+}
+
+test "a hidden coat is narrowed to just those that it could be" {
+  tab = paddock_of("Moor", 3, [("Kitty", "Ash"), ("Bryony", "Gus")])
+  tab.click("Part their wool")
+  expect tab.texts(css(".finding"))
+    == ["Bryony looks ink, but has to be hiding honey or snow.", "Gus is pure rust, as you knew."]
+  expect drawn_pair(tab, "Bryony", :coat) == ["ink", "honey|snow"]
+}
+
+test "a coat that may still be pure keeps its question mark, and lists only what it may hide" {
+  tab = paddock_of("Moor", 71, [("Lark", "Tam"), ("Pearl", "Ned"), ("Bryony", "Hugo")])
+  tab.click("Part their wool")
+  expect tab.texts(css(".finding"))
+    == ["Bryony isn't certain to be hiding anything.", "Hugo isn't certain to be hiding anything."]
+  expect drawn_pair(tab, "Bryony", :coat) == ["ink", "?"]
+  expect drawn_pair(tab, "Hugo", :coat) == ["rust", "?"]
+  expect beads(tab, ".tree", "Bryony")[3] == "Coat: ink, and may hide honey"
+  expect beads(tab, ".tree", "Hugo")[3] == "Coat: rust, and may hide honey or snow"
+  expect tab.count(css(".finding.debt")) == 0
+}
+
+test "lop-eared founders reach a great-granddaughter along the X" {
+  tab = paddock_of("Mountain", 220, [("Quince", "Moss"), ("Nell", "Otto")])
+  tab.click("Whistle to them")
+  expect tab.texts(css(".finding"))
+    == ["Nell looks perky, but has to be hiding lop.", "Otto is perky, his only copy, as you knew."]
+}
+
+test "a finding stays as it was when a later pair would settle more, until the album is finished" {
+  tab = paddock_of("Moor", 5, [("Rosa", "Tam")])
+  tab.click("Bathe them")
+  expect tab.texts(css(".finding"))[0] == "Rosa isn't certain to be hiding anything."
+  tab.click("Rub their brows")
+  tab.click(css(".onward"))
+
+  propose(tab, "Maud", "Gus")
+  tend(tab)
+  expect beads(tab, ".tree", "Gus")[0] == "Spots: pure plain"
+  expect beads(tab, ".tree", "Rosa")[0] == "Spots: spotted, and may hide plain"
+
+  propose(tab, "Quince", "Rowan")
+  tend(tab)
+  expect beads(tab, ".tree", "Rosa")[0] == "Spots: spotted, hiding plain"
+}
