@@ -1,7 +1,7 @@
 // The family album holds everything that the player has seen, with the youngest generation first
 // and the founders last. This file says what it means for genes to explain it.
 import ./cards { Card }
-import ./genes { Couple, Gene, Pair, PerGene, Sex }
+import ./genes { Allele, Couple, Gene, Pair, PerGene, Sex }
 
 pub data Parents { mother: Card, father: Card }
 
@@ -45,6 +45,19 @@ pub fn explains(pedigree: Pedigree, album: [Generation]) -> Bool {
   })
 }
 
+// Whether some pedigree that explains the whole album gives this parent that second copy.
+pub spec fn could_have(
+  album: [Generation],
+  gene: Gene,
+  at: Size,
+  sex: Sex,
+  second: Allele,
+) -> Bool {
+  at < album.size and any pedigree: Pedigree {
+    explains(pedigree, album) and pedigree.at(gene)[at].parent(sex).weaker() == second
+  }
+}
+
 // The parent in generation `at` who was born into the family, once they've been met.
 pub fn heir(album: [Generation], at: Int) -> Card? {
   generation = try album.get(at)
@@ -58,6 +71,21 @@ pub fn with_parents(album: [Generation], at: Size, parents: Parents) -> List<Gen
   var proposed: List<Generation> = copy album
   proposed[at].parents = parents
   proposed
+}
+
+// The album as it was while the parents of generation `at` were tended. Nobody older had arrived
+// yet, apart from the founders.
+pub fn as_tended(album: [Generation], at: Size) -> List<Generation> {
+  claim result.size == album.size
+  claim every pedigree: Pedigree {
+    if explains(pedigree, album) { explains(pedigree, result) }
+  }
+
+  List.filled_by(album.size, page => {
+    if page <= at { return album[page] }
+    parents = if page == album.size - 1 { album[page].parents } else { none }
+    Generation { parents, litter: [], line: album[page].line }
+  })
 }
 
 // `explains` is a definition, which could be wrong. So here are two things that no heredity fan

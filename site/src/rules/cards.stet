@@ -43,6 +43,11 @@ pub fn Card.allows(self, gene: Gene, pair: Pair) -> Bool {
   pair.suits(gene, @sex) and @clues.at(gene).allows(pair)
 }
 
+// Whether the card leaves this second copy open.
+pub spec fn Card.could_have(self, gene: Gene, second: Allele) -> Bool {
+  any pair: Pair { @allows(gene, pair) and pair.weaker() == second }
+}
+
 // Every pair that this animal might have, judging by its card alone.
 pub fn Card.pairs(self, gene: Gene) -> List<Pair> {
   claim every pair: Pair { result.has(pair) == @allows(gene, pair) }

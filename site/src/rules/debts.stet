@@ -19,7 +19,9 @@ pub data Entry { debt: Debt, kits: List<Text> }
 // Sums up some pairs that look alike.
 pub fn Copies.of(pairs: [Pair]) -> Copies {
   require not pairs.is_empty()
-  claim every pair in pairs { result.weaker.has(pair.weaker()) }
+  claim every second: Allele {
+    result.weaker.has(second) == pairs.any(pair => pair.weaker() == second)
+  }
 
   Copies {
     stronger: pairs[0].stronger(),
@@ -27,7 +29,11 @@ pub fn Copies.of(pairs: [Pair]) -> Copies {
   }
 }
 
-pub fn Copies.on(card: Card, gene: Gene) -> Copies { Copies.of(card.pairs(gene)) }
+pub fn Copies.on(card: Card, gene: Gene) -> Copies {
+  claim every second: Allele { result.weaker.has(second) == card.could_have(gene, second) }
+
+  Copies.of(card.pairs(gene))
+}
 
 // What a parent's copies have to be, given all of their descendants.
 pub fn Copies.owed(album: [Generation], gene: Gene, at: Size, sex: Sex) -> Copies {

@@ -1,8 +1,9 @@
 // What the player knows of each animal's genes, as it's shown under the animal.
+import ./album { as_tended, could_have }
 import ./cards { Card }
 import ./debts { Copies, Entry }
-import ./game { Game }
-import ./genes { Gene, Sex }
+import ./game { Game, remembers }
+import ./genes { Allele, Gene, Sex }
 import ./levels { Level }
 import ./lineage { Life }
 
@@ -15,6 +16,13 @@ pub data Subject { card: Card, readings: List<Reading> }
 
 // An animal of which nothing is known beyond its card.
 pub fn Subject.of(card: Card, level: Level) -> Subject {
+  claim result.card == card and result.readings.size == level.gene_count
+  claim every place, reading in result.readings {
+    Int(reading.gene) == place and every second: Allele {
+      reading.copies.weaker.has(second) == card.could_have(reading.gene, second)
+    }
+  }
+
   readings = level.genes().map(gene => {
     has_papers = card.clues.at(gene) is :both(_, _) and not gene.blends()
     Reading {
@@ -29,6 +37,36 @@ pub fn Subject.of(card: Card, level: Level) -> Subject {
 
 // A parent in the album, with the debts that were found while tending it.
 pub fn parent(game: Game, at: Size, sex: Sex) -> Subject? {
+  claim (result is none) == (game.album[at].parents is none)
+
+  // A chore rules out no copy that the animal could have, and leaves open none that it can't.
+  claim if result is some(subject) and game.stage != :finished {
+    every gene: Gene, second: Allele {
+      if game.level.uses(gene) and was_tended(game, at, gene) {
+        subject.copies(gene).weaker.has(second)
+          == could_have(as_tended(game.album, at), gene, at, sex, second)
+      }
+    }
+  }
+
+  // A gene that wasn't tended gives nothing away.
+  claim if result is some(subject) and game.stage != :finished {
+    every gene: Gene, second: Allele {
+      if game.level.uses(gene) and not was_tended(game, at, gene) {
+        subject.copies(gene).weaker.has(second) == subject.card.could_have(gene, second)
+      }
+    }
+  }
+
+  // The copy that's revealed at the end is one that a chore would have left open.
+  claim if result is some(subject) and game.stage == :finished {
+    every gene: Gene, second: Allele {
+      if game.level.uses(gene) and subject.copies(gene).weaker.has(second) {
+        could_have(as_tended(game.album, at), gene, at, sex, second)
+      }
+    }
+  }
+
   parents = try game.album[at].parents
   var subject = Subject.of(parents.of(sex), game.level)
   for edit reading in subject.readings {
@@ -39,6 +77,14 @@ pub fn parent(game: Game, at: Size, sex: Sex) -> Subject? {
 
   if game.household(at) is some(household) { subject.reveal(household.parent(sex)) }
   subject
+}
+
+// A finding is never taken back. At any later point of the game, its gene still counts as tended,
+// and it's judged by just the album that the player had when the chore was done.
+pub proof fn a_finding_lasts(then: Game, later: Game, gene: Gene) {
+  require then.stage == :tending and then.visit().chores.has(gene) and remembers(later, then)
+
+  claim was_tended(later, then.at(), gene) and as_tended(later.album, then.at()) == then.album
 }
 
 pub fn litter(game: Game, at: Size) -> List<Subject> {
