@@ -1,7 +1,7 @@
 // Every trait that shows is a debt, which the parents have to pay with a copy of the gene.
-import ./album { Generation, explains_youngest }
+import ./album { Generation, Pedigree, could_have, explains, explains_youngest }
 import ./cards { Card }
-import ./genes { Allele, Couple, Gene, Pair, Sex }
+import ./genes { Allele, Couple, Gene, Pair, Sex, per_gene }
 import ./solver
 
 // What's known of an animal's two copies: the one that shows, and what the other could be.
@@ -54,7 +54,32 @@ pub fn Copies.owed(album: [Generation], gene: Gene, at: Size, sex: Sex) -> Copie
   Copies.of(solver.pairs_of(sex, couples))
 }
 
-// Whether nothing is known of the second copy, beyond that it doesn't outrank the first.
+// What a parent's copies can be, given everyone in the album, up to the founders.
+pub fn Copies.possible(album: [Generation], gene: Gene, at: Size, sex: Sex) -> Copies {
+  proved require at < album.size and any pedigree: Pedigree { explains(pedigree, album) }
+  claim every second: Allele {
+    result.weaker.has(second) == could_have(album, gene, at, sex, second)
+  }
+
+  couples = solver.possible_couples(album, gene, at)
+
+  // Genes are inherited independently, so one gene's strand can be swapped into any pedigree.
+  prove every pedigree: Pedigree, strand: List<Couple> {
+    if explains(pedigree, album)
+        and strand.size == album.size
+        and explains_youngest(strand, album, gene) {
+      could_have(album, gene, at, sex, strand[at].parent(sex).weaker())
+    }
+  } by {
+    swapped: Pedigree =
+      per_gene(other => if other == gene { copy strand } else { copy pedigree.at(other) })
+    prove explains(swapped, album) and swapped.at(gene) == strand
+  }
+
+  Copies.of(solver.pairs_of(sex, couples))
+}
+
+// Whether the animal may be pure, and may be hiding something.
 pub fn Copies.is_open(self) -> Bool { @weaker.size > 1 and @weaker.has(@stronger) }
 
 // The debt that a kit with these copies leaves to its parents.

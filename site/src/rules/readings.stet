@@ -35,7 +35,8 @@ pub fn Subject.of(card: Card, level: Level) -> Subject {
   Subject { card, readings }
 }
 
-// A parent in the album, with the debts that were found while tending it.
+// A parent in the album, with what was found while tending it. That's judged by the album as it was
+// then, so a later arrival doesn't change it.
 pub fn parent(game: Game, at: Size, sex: Sex) -> Subject? {
   claim (result is none) == (game.album[at].parents is none)
 
@@ -69,11 +70,12 @@ pub fn parent(game: Game, at: Size, sex: Sex) -> Subject? {
 
   parents = try game.album[at].parents
   var subject = Subject.of(parents.of(sex), game.level)
-  for edit reading in subject.readings {
-    if not was_tended(game, at, reading.gene) { continue }
-    owed = Copies.owed(game.album, reading.gene, at, sex)
-    if owed != reading.copies { (reading.copies, reading.source) = (owed, :tending) }
-  }
+  subject.readings = subject.readings.map(reading => {
+    if not was_tended(game, at, reading.gene) { return reading }
+    found = Copies.possible(as_tended(game.album, at), reading.gene, at, sex)
+    is_debt = found != reading.copies and not found.is_open()
+    Reading { ..reading, copies: found, source: if is_debt { :tending } else { reading.source } }
+  })
 
   if game.household(at) is some(household) { subject.reveal(household.parent(sex)) }
   subject

@@ -5,6 +5,8 @@ import ./album { Generation, Pedigree, explains, explains_youngest }
 import ./genes { Couple, Gene, Pair, Sex, per_gene }
 import ./lists { combine, pick }
 
+part proofs/solver
+
 // Whether a couple in generation `at` could be the ancestors of everyone below it.
 pub spec fn can_stand(couple: Couple, album: [Generation], gene: Gene, at: Int) -> Bool {
   decreases max(at, 0)
@@ -14,6 +16,13 @@ pub spec fn can_stand(couple: Couple, album: [Generation], gene: Gene, at: Int) 
     and (at == 0 or any below: Couple {
       can_stand(below, album, gene, at - 1) and couple.can_have(below.parent(album[at - 1].line))
     })
+}
+
+// Whether a couple in generation `at` is part of some explanation of one gene in the whole album.
+pub spec fn is_possible(couple: Couple, album: [Generation], gene: Gene, at: Int) -> Bool {
+  0 <= at < album.size and any strand: List<Couple> {
+    strand.size == album.size and explains_youngest(strand, album, gene) and strand[at] == couple
+  }
 }
 
 // Every couple that could stand in generation `at`, judging by it and its descendants.
@@ -34,6 +43,32 @@ pub fn couples(album: [Generation], gene: Gene, at: Size) -> List<Couple> {
   }
 
   fitting.filter(couple => heirs.any(heir => couple.can_have(heir)))
+}
+
+// Every couple that could stand in generation `at`, judging by their ancestors too. This comes back
+// down from the founders, keeping the couples whose heir could have been born to those above.
+pub fn possible_couples(album: [Generation], gene: Gene, at: Size) -> List<Couple> {
+  require at < album.size
+  claim every couple: Couple { result.has(couple) == is_possible(couple, album, gene, at) }
+
+  standing = couples(album, gene, at)
+  prove every couple: Couple {
+    is_possible(couple, album, gene, at)
+      == (standing.has(couple) and has_ancestors(couple, album, gene, at))
+  } by {
+    possible_means_linked(couple, album, gene, at)
+  }
+
+  if at == album.size - 1 { return standing }
+
+  line = album[at].line
+  older = possible_couples(album, gene, at + 1)
+  heirs = pairs_of(line, standing).filter(heir => older.any(above => above.can_have(heir)))
+  prove every couple in standing {
+    heirs.has(couple.parent(line)) == has_ancestors(couple, album, gene, at)
+  }
+
+  standing.filter(couple => heirs.has(couple.parent(line)))
 }
 
 // The pairs that the parent of this sex has in these couples, without repeats.

@@ -116,13 +116,8 @@ pub table rule(gene: Gene) -> Str {
 // What the player learns of an animal by tending it for one gene.
 pub fn finding(name: Str, known: Copies, is_debt: Bool) -> Text {
   first = known.stronger.name
-  if is_debt {
-    return "{name} looks {first}, but has to be hiding {any_of(known.weaker)}."
-  }
-
-  if known.is_open() {
-    "{name} isn't certain to be hiding anything."
-  } else {
-    "{name} is {copies(known)}, as you knew."
-  }
+  if known.is_open() { return "{name} isn't certain to be hiding anything." }
+  if not is_debt { return "{name} is {copies(known)}, as you knew." }
+  if known.weaker == [known.stronger] { return "{name} has to be pure {first}." }
+  "{name} looks {first}, but has to be hiding {any_of(known.weaker)}."
 }
