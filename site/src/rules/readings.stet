@@ -53,7 +53,8 @@ pub fn parent(game: Game, at: Size, sex: Sex) -> Subject? {
   // A gene that wasn't tended gives nothing away.
   claim if result is some(subject) and game.stage != :finished {
     every gene: Gene, second: Allele {
-      if game.level.uses(gene) and not was_tended(game, at, gene) {
+      is_untended = at >= game.visits.size or not game.visits[at].chores.has(gene)
+      if game.level.uses(gene) and is_untended {
         subject.copies(gene).weaker.has(second) == subject.card.could_have(gene, second)
       }
     }
