@@ -71,17 +71,28 @@ pub fn start(tab: BrowserTab, level: Str, number: Int) {
   tab.click("Meet the kits")
 }
 
-// Plays a whole puzzle, with a copy of the game on the side to look up the answers in.
 pub fn play_through(tab: BrowserTab, level: Level, number: PuzzleNumber) {
   start(tab, level.title, number)
-  var game = Game(level, number)
-  for _ in 0..level.visits {
+  play_on(tab, Game(level, number))
+}
+
+// Plays from a fair to the end, with a copy of the game on the side to look up the answers in.
+pub fn play_on(tab: BrowserTab, take game: Game) {
+  for _ in game.at()..game.level.visits {
     answer = right_picks(game).last() else panic("the fair has no answer")
     fair = game.visit().fair
     propose(tab, fair.does[answer.doe].name, fair.bucks[answer.buck].name)
     tend(tab)
     play_visit(edit game)
   }
+}
+
+// Opens the page in a browser that has this saved game.
+pub fn open_saved(text: Str) -> BrowserTab {
+  tab = test_tabs.open_tab("/")
+  tab.store(:local, "game", text)
+  tab.reload()
+  tab
 }
 
 // What each of these beads is drawn as. One that's split lists its colors.

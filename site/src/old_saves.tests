@@ -1,0 +1,81 @@
+// The files in old_saves/ were taken from the storage of earlier versions of the page, so never
+// write them again with a newer one. The names and beads here are those that the old page showed.
+import json
+import test_tabs { css }
+import ./playing { beads, choose, names, open_saved, play_on, propose, tend }
+import ./rules/game { Game }
+
+// This is from d2d1696, the first version that saved.
+const refused: Str = embed "old_saves/meadow_161_refused.json"
+
+// These are from 69c1c95, whose chores ignored the founders.
+const tending: Str = embed "old_saves/meadow_52_tending.json"
+const second_fair: Str = embed "old_saves/moor_5_second_fair.json"
+const finished: Str = embed "old_saves/mountain_7_finished.json"
+
+const moor_tree: List<Text> = [
+  "Thea", "Bram", "Rosa", "Tam", "Kip", "Opal", "Alder", "Ada", "Fern", "Perry",
+]
+
+test "an old save is written back with nothing lost" {
+  text = each(refused, tending, second_fair, finished)
+  expect json.encode(json.decode<Game>(text)) == text.trim()
+}
+
+test "the first version's save still has its refusal, and loses that ribbon" with test_tabs {
+  tab = open_saved(refused)
+  choose(tab, "Ada")
+  choose(tab, "Bram")
+  expect tab.texts(css(".objection"))
+    == ["Spots: Gus is plain, so his mother has to pass on plain. Ada can only give spotted."]
+  playing.finish_first_puzzle(tab)
+  expect tab.texts(css(".score"))
+    == ["Right the first time at 1 of 2 fairs. You had 1 pair refused."]
+}
+
+test "an old save's chore shows the corrected finding, and one chore is left" with test_tabs {
+  tab = open_saved(tending)
+  expect names(tab, ".tree").join(" ")
+    == "Effie Kip Maud Ezra Greta Cob Rue Wren Clover Colt Vetch Basil"
+
+  // The old page said that Ezra wasn't certain to be hiding anything.
+  expect tab.texts(css(".finding")) == [
+    "Maud isn't certain to be hiding anything.",
+    "Ezra looks spotted, but has to be hiding plain.",
+  ]
+  tab.click("Rub their brows")
+  tab.click("Tuck them in, and meet the founders")
+  expect beads(tab, ".tree", "Ezra")[0] == "Spots: spotted, hiding plain (a debt)"
+}
+
+// Under another number, it's a game that this version would have dealt differently.
+test "an old save keeps its animals however they were dealt, and can be finished" with test_tabs {
+  number = each(5, 6)
+  text = second_fair.replace(`"number":5,`, `"number":` + "{number},")
+  tab = open_saved(text)
+  expect tab.is_visible("Moor, litter {number}") and names(tab, ".tree") == moor_tree
+  expect names(tab, ".pen").join(" ") == "Clover Iris Mabel Maud Dill Gus Noll Zeb"
+
+  play_on(tab, json.decode<Game>(text))
+  expect tab.is_visible("Page 1 of 4") and names(tab, ".tree")[10..] == moor_tree[2..]
+}
+
+test "an old finished album reveals the same genes" with test_tabs {
+  tab = open_saved(finished)
+  expect tab.texts(css(".finale .caption p"))
+    == ["It begins with the founders, Dot and Teasel. They have Basil, Daisy and Clover."]
+  expect beads(tab, ".tree", "Mabel") == [
+    "Spots: pure plain",
+    "Horns: hornless, hiding horned (a debt)",
+    "Fleece: pure straight",
+    "Coat: ink, hiding snow",
+    "Ears: perky, hiding lop (on papers)",
+  ]
+  expect beads(tab, ".tree", "Ivy") == [
+    "Spots: pure spotted",
+    "Horns: hornless, hiding horned",
+    "Fleece: pure curly",
+    "Coat: pure snow",
+    "Ears: perky, hiding lop",
+  ]
+}
