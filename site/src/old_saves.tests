@@ -2,7 +2,7 @@
 // write them again with a newer one. The names and beads here are those that the old page showed.
 import json
 import test_tabs { css }
-import ./playing { beads, choose, names, open_saved, play_on, propose, tend }
+import ./playing { beads, choose, names, open_saved, play_on, propose }
 import ./rules/game { Game }
 
 // This is from d2d1696, the first version that saved.
@@ -78,4 +78,52 @@ test "an old finished album reveals the same genes" with test_tabs {
     "Coat: pure snow",
     "Ears: perky, hiding lop",
   ]
+}
+
+fn edited(text: Str, from: Str, to: Str) -> Text {
+  if not text.contains(from) { panic("the save doesn't have {from}") }
+  text.replace(from, to)
+}
+
+fn loads(text: Str, from: Str, to: Str) -> Bool {
+  json.try_decode<Game>(edited(text, from, to)) is not none
+}
+
+test "a save is only loaded if its chores could have been done" {
+  this_visit = `"chores":["spots"]`
+  expect loads(tending, this_visit, `"chores":[]`)
+  expect loads(tending, this_visit, `"chores":["horns","spots"]`)
+  for chores in [`["spots","spots"]`, `["coat"]`, `["ears"]`, `["fleece"]`] {
+    expect not loads(tending, this_visit, `"chores":` + chores)
+  }
+
+  earlier_visit = `"chores":["coat","spots"]`
+  expect loads(second_fair, earlier_visit, `"chores":["coat","horns"]`)
+  expect not loads(second_fair, earlier_visit, `"chores":["coat","spots","horns"]`)
+  expect not loads(second_fair, earlier_visit, `"chores":["coat"]`)
+  expect not loads(second_fair, `"chores":[]`, `"chores":["coat"]`)
+}
+
+test "a save is only loaded if an animal of its level could have each card" {
+  elm = `"Elm","sex":"buck","clues":{"spots":{"shows":"plain"}`
+  expect loads(refused, elm, `"Elm","sex":"buck","clues":{"spots":{"shows":"spotted"}`)
+  expect not loads(refused, elm, `"Elm","sex":"buck","clues":{"spots":{"shows":"ink"}`)
+  expect not loads(refused, elm, `"Elm","sex":"buck","clues":{"spots":"unseen"`)
+  expect not loads(refused, elm, `"Elm","sex":"doe","clues":{"spots":{"shows":"plain"}`)
+
+  nell = `"Nell","sex":"doe","clues":{"spots":`
+  expect not loads(refused, nell + `{"shows":"spotted"}`, nell + `"unseen"`)
+}
+
+test "a save isn't loaded if it bars the pair that its fair was stocked with" {
+  expect loads(refused, `{"doe":0,"buck":0}`, `{"doe":1,"buck":0}`)
+  expect not loads(refused, `{"doe":0,"buck":0}`, `{"doe":2,"buck":0}`)
+}
+
+test "a save with a third chore gives way to the first puzzle, and is put aside" with test_tabs {
+  text = edited(tending, `"chores":["spots"]`, `"chores":["spots","horns","spots"]`)
+  tab = open_saved(text)
+  expect tab.is_visible("Meadow, litter 161")
+  propose(tab, "Holly", "Bram")
+  expect tab.stored(:local, "game.unread") == text
 }

@@ -2,6 +2,7 @@
 // and the founders last. This file says what it means for genes to explain it.
 import ./cards { Card }
 import ./genes { Allele, Couple, Gene, Pair, PerGene, Sex }
+import ./levels { Level }
 
 pub data Parents { mother: Card, father: Card }
 
@@ -15,6 +16,12 @@ pub type Pedigree = PerGene<List<Couple>>
 
 pub fn Parents.of(self, sex: Sex) -> read Card {
   if sex == :doe { @mother } else { @father }
+}
+
+pub fn Generation.is_dealt_for(self, level: Level) -> Bool {
+  @litter.all(kit => kit.is_dealt_for(level))
+    and (@parents is not some(parents)
+      or (parents.mother.is_dealt_for(level) and parents.father.is_dealt_for(level)))
 }
 
 // Whether this generation's parent of that sex could have this pair.

@@ -29,7 +29,8 @@ pub fn Clue.allows(self, pair: Pair) -> Bool {
 
 // The card of an animal with these genes, whose papers cover the genes in `papers`.
 pub fn Card.of(name: Str, sex: Sex, genome: PerGene<Pair>, level: Level, papers: [Gene]) -> Card {
-  claim result.sex == sex
+  proved require every gene: Gene { genome.at(gene).suits(gene, sex) }
+  claim result.sex == sex and result.is_dealt_for(level)
   claim every gene: Gene { result.clues.at(gene).allows(genome.at(gene)) }
 
   clues = per_gene(gene => {
@@ -41,6 +42,17 @@ pub fn Card.of(name: Str, sex: Sex, genome: PerGene<Pair>, level: Level, papers:
 
 pub fn Card.allows(self, gene: Gene, pair: Pair) -> Bool {
   pair.suits(gene, @sex) and @clues.at(gene).allows(pair)
+}
+
+// Whether the card shows just the level's genes, and some animal could have it.
+pub fn Card.is_dealt_for(self, level: Level) -> Bool {
+  claim result == every gene: Gene {
+    (@clues.at(gene) != :unseen) == level.uses(gene) and any pair: Pair { @allows(gene, pair) }
+  }
+
+  Gene.all.all(gene => {
+    (@clues.at(gene) != :unseen) == level.uses(gene) and not @pairs(gene).is_empty()
+  })
 }
 
 // Whether the card leaves this second copy open.

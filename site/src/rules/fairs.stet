@@ -33,6 +33,18 @@ pub fn Fair.has_answer(self, pedigree: Pedigree, at: Int) -> Bool {
     and @bucks.any(card => could_be(card, pedigree, at, :buck))
 }
 
+// Whether this pair could be the pedigree's own parents in generation `at`.
+pub fn Fair.is_answer(self, pick: Pick, pedigree: Pedigree, at: Int) -> Bool {
+  @parents(pick) is some(parents)
+    and could_be(parents.mother, pedigree, at, :doe)
+    and could_be(parents.father, pedigree, at, :buck)
+}
+
+pub fn Fair.is_dealt_for(self, level: Level) -> Bool {
+  @does.all(card => card.sex == :doe and card.is_dealt_for(level))
+    and @bucks.all(card => card.sex == :buck and card.is_dealt_for(level))
+}
+
 pub fn could_be(card: Card, pedigree: Pedigree, at: Int, sex: Sex) -> Bool {
   Gene.all.all(gene => {
     pedigree.at(gene).get(at) is some(couple) and card.allows(gene, couple.parent(sex))
@@ -41,7 +53,7 @@ pub fn could_be(card: Card, pedigree: Pedigree, at: Int, sex: Sex) -> Bool {
 
 pub fn stock(order: Order, edit rng: Rng) -> Fair {
   proved require order.at < order.album.size and album.explains(order.pedigree, order.album)
-  claim result.has_answer(order.pedigree, order.at)
+  claim result.has_answer(order.pedigree, order.at) and result.is_dealt_for(order.level)
 
   doe = for_sale(true_genome(order, :doe), :doe, 0, order, edit rng)
   buck = for_sale(true_genome(order, :buck), :buck, 0, order, edit rng)
@@ -50,7 +62,7 @@ pub fn stock(order: Order, edit rng: Rng) -> Fair {
 
   var fair = Fair { does: [doe], bucks: [buck] }
   for _ in 1..order.level.pen_size {
-    invariant fair.has_answer(order.pedigree, order.at)
+    invariant fair.has_answer(order.pedigree, order.at) and fair.is_dealt_for(order.level)
 
     fair.does.push(decoy(:doe, fair, order, edit rng))
     fair.bucks.push(decoy(:buck, fair, order, edit rng))
@@ -69,7 +81,8 @@ fn true_genome(order: Order, sex: Sex) -> PerGene<Pair> {
 
 // Everyone at the fair has papers for one gene, if there's one that their look leaves open.
 fn for_sale(genome: PerGene<Pair>, sex: Sex, place: Size, order: Order, edit rng: Rng) -> Card {
-  claim result.sex == sex
+  proved require every gene: Gene { genome.at(gene).suits(gene, sex) }
+  claim result.sex == sex and result.is_dealt_for(order.level)
   claim every gene: Gene { result.clues.at(gene).allows(genome.at(gene)) }
 
   name = order.names.adult(sex, place)
@@ -79,6 +92,9 @@ fn for_sale(genome: PerGene<Pair>, sex: Sex, place: Size, order: Order, edit rng
 }
 
 fn decoy(sex: Sex, fair: Fair, order: Order, edit rng: Rng) -> Card {
+  proved require order.at < order.album.size and album.explains(order.pedigree, order.album)
+  claim result.sex == sex and result.is_dealt_for(order.level)
+
   place = fair.pen(sex).size
   hopefuls = List.filled_by(
     tries,
@@ -91,6 +107,9 @@ fn decoy(sex: Sex, fair: Fair, order: Order, edit rng: Rng) -> Card {
 
 // Some of the true parent's genes, and the rest at random.
 fn near_genome(order: Order, sex: Sex, edit rng: Rng) -> PerGene<Pair> {
+  proved require order.at < order.album.size and album.explains(order.pedigree, order.album)
+  claim every gene: Gene { result.at(gene).suits(gene, sex) }
+
   truth = true_genome(order, sex)
   per_gene(gene => {
     pairs = gene.pairs(sex)

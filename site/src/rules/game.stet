@@ -46,6 +46,24 @@ pub type Game {
     has_litter = at < @visits.size or @stage == :finished
     (generation.parents is not none) == has_parents and generation.litter.is_empty() != has_litter
   }
+  // A visit has two chores at most, on different genes of its level, and none on the fleece.
+  claim every visit in @visits {
+    visit.chores.size <= 2
+      and (visit.chores.size < 2 or visit.chores[0] != visit.chores[1])
+      and every gene in visit.chores { Int(gene) < @level.gene_count and gene != :fleece }
+  }
+  // No chore is done before there's a pair, and both are done before the pair are tucked in.
+  claim @stage != :choosing or @visits[@visits.size - 1].chores.is_empty()
+  claim every at, visit in @visits {
+    visit.chores.size == 2 or (at == @visits.size - 1 and @stage != :finished)
+  }
+  // Every card shows just the genes of this level, and is one that an animal could really have.
+  claim every generation in @album { generation.is_dealt_for(@level) }
+  claim every visit in @visits { visit.fair.is_dealt_for(@level) }
+  // The pair that the fair was stocked with isn't marked as refused, which would bar the way on.
+  claim @stage != :choosing or every pick in @visits[@visits.size - 1].refused {
+    not @visits[@visits.size - 1].fair.is_answer(pick, @pedigree, @visits.size - 1)
+  }
 
 // A saved game is only loaded if it meets the claims above.
 pub Game is Json
@@ -139,6 +157,16 @@ pub fn Game.can_tend(self, gene: Gene) -> Bool {
 // Spends one of the pair's seasons on looking into a gene.
 pub fn Game.tend(edit self, gene: Gene) {
   claim remembers(self, old self) and @album == old @album
+  claim @stage == old @stage and @visits.size == old @visits.size
+
+  // A chore that's on offer is done, and any other changes nothing.
+  spec done = old @visit().chores
+  spec is_on_offer = old @stage == :tending
+    and done.size < 2
+    and not done.has(gene)
+    and Int(gene) < old @level.gene_count
+    and gene != :fleece
+  claim if is_on_offer { @visit().chores == done + [gene] } else { self == old self }
 
   if @can_tend(gene) { @visits[@at()].chores.push(gene) }
 }
@@ -148,6 +176,8 @@ pub fn Game.tuck_in(edit self) {
   claim remembers(self, old self)
   claim if old @stage == :tending and old @visit().chores.size >= chores_per_visit {
     @stage == :finished or (@stage == :choosing and @visits.size == old @visits.size + 1)
+  } else {
+    self == old self
   }
 
   if @stage != :tending or @visit().chores.size < chores_per_visit { return }
@@ -208,6 +238,7 @@ fn add_litter(
 ) -> Pedigree {
   proved require at < pages.size
   claim explains(result, pages) and not pages[at].litter.is_empty()
+  claim every kit in pages[at].litter { kit.is_dealt_for(level) }
   claim pages
     == (old pages).with_item_at(at, Generation { ..(old pages)[at], litter: pages[at].litter })
 

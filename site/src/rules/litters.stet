@@ -22,6 +22,8 @@ pub fn blank_album(level: Level, founder_names: Names, edit rng: Rng) -> List<Ge
     generation.litter.is_empty() and (generation.parents is none) == (at < level.visits)
   }
 
+  claim every generation in result { generation.is_dealt_for(level) }
+
   founders = Parents {
     mother: founder(:doe, level, founder_names, edit rng),
     father: founder(:buck, level, founder_names, edit rng),
@@ -38,6 +40,8 @@ pub fn blank_album(level: Level, founder_names: Names, edit rng: Rng) -> List<Ge
 
 // Founders are often pure, so that there are things they can't hand down.
 fn founder(sex: Sex, level: Level, names: Names, edit rng: Rng) -> Card {
+  claim result.is_dealt_for(level)
+
   genome = per_gene(gene => {
     is_pure = rng.chance(0.5)
     pairs = gene.pairs(sex)
@@ -58,6 +62,7 @@ pub fn give_birth(
 ) -> Birth {
   proved require at < album.size
   claim explains(result.pedigree, album) and result.is_natural(at)
+  claim every kit in result.litter { kit.is_dealt_for(level) }
 
   var best = any_birth(album, at, level, names, edit rng)
   var tried = 1
@@ -81,6 +86,7 @@ pub spec fn Birth.is_natural(self, at: Int) -> Bool {
 fn any_birth(album: [Generation], at: Size, level: Level, names: Names, edit rng: Rng) -> Birth {
   proved require at < album.size
   claim explains(result.pedigree, album) and result.is_natural(at)
+  claim every kit in result.litter { kit.is_dealt_for(level) }
 
   pedigree = solver.breed(album, edit rng) else panic("nothing explains the album")
   couples = per_gene(gene => pedigree.at(gene)[at])
@@ -99,6 +105,7 @@ fn kit(couples: PerGene<Couple>, name: Str, sex: Sex, level: Level, edit rng: Rn
   }
 
   claim every gene: Gene { result.could_be_born_to(gene, couples.at(gene)) }
+  claim result.is_dealt_for(level)
 
   genome = per_gene(gene => couples.at(gene).conceive(gene, sex, edit rng))
   Card.of(name, sex, genome, level, papers: [])
