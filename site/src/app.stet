@@ -8,6 +8,12 @@ import ./views/new_litter { NewLitter }
 import ./views/paddock { Paddock }
 import ./views/tree { Tree }
 
+// Whatever a handler or a task does, it changes the saved game only by a move, or by a new litter.
+claim never uses Storage.set except [play.make, play.start]
+
+// A game is only replaced from the dialog that asks for a new litter.
+claim never uses play.start except [NewLitter]
+
 view Page() {
   var is_starting_over = false
   var is_reading_guide = false

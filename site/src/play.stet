@@ -1,7 +1,7 @@
 // The game that's being played, and what the player has marked at the fair.
 import storage
 import ./rules/fairs { Pick }
-import ./rules/game { Game, PuzzleNumber }
+import ./rules/game { Game, Move, PuzzleNumber }
 import ./rules/genes { Gene, Sex }
 import ./rules/levels { Level }
 
@@ -48,17 +48,27 @@ pub fn toggle_cross(sex: Sex, place: Size) {
 
 pub fn propose() {
   pair = @pick else return
-  if @saved.change(game => game.propose(pair)) {
+  make(:propose(pair))
+  if @current.stage == :tending {
     clear_marks()
     Window.focus("stage")
   }
 }
 
-pub fn tend(gene: Gene) { @saved.change(game => game.tend(gene)) }
+pub fn tend(gene: Gene) { make(:tend(gene)) }
 
 pub fn tuck_in() {
-  @saved.change(game => game.tuck_in())
+  make(:tuck_in)
   Window.focus("stage")
+}
+
+// Every move comes through here, as the claims in app.stet insist.
+fn make(move: Move) {
+  @saved.change(game => {
+    claim Game.make.calls.size == 1 and Game.new never called
+
+    game.make(move)
+  })
 }
 
 pub fn start(level: Level, number: PuzzleNumber) {

@@ -1,5 +1,8 @@
-import test_tabs { css, open_tab }
+import json
+import test_tabs { BrowserTab, css, open_tab, wait }
 import ./playing { choose, names, propose, tend }
+import ./rules/game { Game }
+import ./rules/walkthrough { all_picks, right_picks }
 
 with test_tabs
 
@@ -47,4 +50,67 @@ test "a saved game whose genes don't explain its album isn't loaded" {
   tab.store(:local, "game", forged)
   tab.reload()
   expect tab.is_visible("Visit 1 of 2") and tab.count(css(".vacancy")) == 2
+}
+
+// Uses the controls that are neither a move nor a request for a new litter.
+fn look_around(tab: BrowserTab, game: Game) {
+  tab.click("Field guide")
+  tab.click("Close")
+  for is_by_key in [true, false] {
+    tab.click("New litter")
+    tab.click("Mountain")
+    tab.type("Litter number", "7")
+    if is_by_key { tab.press("escape") } else { tab.click("Cancel") }
+  }
+
+  if game.stage == :choosing {
+    fair = game.visit().fair
+    for name in [fair.does[0].name, fair.bucks[0].name] { choose(tab, name) }
+    tab.click("Cross out {fair.does[0].name}")
+  }
+
+  if game.stage == :finished {
+    for _ in 0..game.level.visits { tab.click("Later page") }
+    tab.click("horned")
+    tab.click("Play again")
+    tab.click("Meet another litter")
+    tab.click("Cancel")
+  }
+
+  wait(1m)
+  tab.reload()
+}
+
+// Makes the next move in both the tab and the game. Each fair has a wrong pair proposed first.
+fn move_on(tab: BrowserTab, edit game: Game) {
+  visit = copy game.visit()
+  if game.stage == :choosing {
+    right = right_picks(game)
+    pick = all_picks(game).first_where(pick => right.has(pick) != visit.refused.is_empty())
+      else panic("the fair lacks a right pair or a wrong one")
+    propose(tab, visit.fair.does[pick.doe].name, visit.fair.bucks[pick.buck].name)
+    game.propose(pick)
+  } else if visit.chores.size < 2 {
+    tab.click(if visit.chores.is_empty() { "Rub their brows" } else { "Bathe them" })
+    game.tend(if visit.chores.is_empty() { :horns } else { :spots })
+  } else {
+    tab.click(css(".onward"))
+    game.tuck_in()
+  }
+}
+
+test "as two tabs take turns, what's saved is the game after their moves, and nothing else" {
+  set_time_limit(2m)
+  tabs = [open_tab("/"), open_tab("/")]
+  var game = Game(:meadow, 161), turn = 0
+  while game.stage != :finished {
+    (player, onlooker) = (turn % 2, 1 - turn % 2)
+    move_on(tabs[player], edit game)
+    expect tabs[onlooker].stored(:local, "game") == json.encode(game)
+    look_around(tabs[onlooker], game)
+    expect tabs[player].stored(:local, "game") == json.encode(game)
+    turn += 1
+  }
+
+  expect turn == 10
 }

@@ -18,6 +18,7 @@ pub const max_number = 99_999
 
 pub type PuzzleNumber = Int where 1 <= it <= max_number, "Choose a number from 1 to 99999."
 pub type Stage = choosing | tending | finished
+pub type Move = propose(Pick) | tend(Gene) | tuck_in
 
 // `chores` has the genes that the player has looked into while tending this visit's pair.
 pub data Visit { fair: Fair, refused: List<Pick> = [], chores: List<Gene> = [] }
@@ -64,6 +65,8 @@ pub type Game {
   claim @stage != :choosing or every pick in @visits[@visits.size - 1].refused {
     not @visits[@visits.size - 1].fair.is_answer(pick, @pedigree, @visits.size - 1)
   }
+  // No move rewrites what has been seen, and nor can one that's added later.
+  claim every method { remembers(self, old self) }
 
 // A saved game is only loaded if it meets the claims above.
 pub Game is Json
@@ -107,11 +110,19 @@ pub fn Game.visit(self) -> read Visit { @visits[@at()] }
 // Whether starting over would lose anything.
 pub fn Game.is_under_way(self) -> Bool { @stage == :tending or (@stage == :choosing and @at() > 0) }
 
+// The page changes its game only through this.
+pub fn Game.make(edit self, move: Move) {
+  match move {
+    :propose(pick) => @propose(pick)
+    :tend(gene) => @tend(gene)
+    :tuck_in => @tuck_in()
+  }
+}
+
 // Accepts a pair from the fair as the next parents, if genes can explain the album with them in it.
 pub fn Game.propose(edit self, pick: Pick) -> ignorable Bool {
   spec earlier = old self
   spec offered = if earlier.stage == :choosing { earlier.visit().fair.parents(pick) } else { none }
-  claim remembers(self, earlier)
   claim if result {
     @stage == :tending and offered is not none and @album[earlier.at()].parents == offered
   }
@@ -156,8 +167,7 @@ pub fn Game.can_tend(self, gene: Gene) -> Bool {
 
 // Spends one of the pair's seasons on looking into a gene.
 pub fn Game.tend(edit self, gene: Gene) {
-  claim remembers(self, old self) and @album == old @album
-  claim @stage == old @stage and @visits.size == old @visits.size
+  claim @album == old @album and @stage == old @stage and @visits.size == old @visits.size
 
   // A chore that's on offer is done, and any other changes nothing.
   spec done = old @visit().chores
@@ -173,7 +183,6 @@ pub fn Game.tend(edit self, gene: Gene) {
 
 // The pair become newborns, and the heir's littermates arrive. Then comes a fair, or the founders.
 pub fn Game.tuck_in(edit self) {
-  claim remembers(self, old self)
   claim if old @stage == :tending and old @visit().chores.size >= chores_per_visit {
     @stage == :finished or (@stage == :choosing and @visits.size == old @visits.size + 1)
   } else {

@@ -5,6 +5,9 @@ import ../rules/game { Game, PuzzleNumber, max_number }
 import ../rules/levels { Level }
 
 pub view NewLitter(game: Game, on.close) {
+  // Only the form's own `start` replaces the game.
+  claim never uses play.start except [start]
+
   var level = suggested_level(game)
   var number: PuzzleNumber? = 1 + Random.below(max_number)
 
