@@ -27,6 +27,14 @@ pub fn Clue.allows(self, pair: Pair) -> Bool {
   }
 }
 
+// Whether this is the copy that shows.
+pub spec fn Clue.puts_on_top(self, allele: Allele) -> Bool {
+  match self {
+    :unseen => false
+    :shows(stronger) | :both(stronger, _) => stronger == allele
+  }
+}
+
 // The card of an animal with these genes, whose papers cover the genes in `papers`.
 pub fn Card.of(name: Str, sex: Sex, genome: PerGene<Pair>, level: Level, papers: [Gene]) -> Card {
   proved require every gene: Gene { genome.at(gene).suits(gene, sex) }

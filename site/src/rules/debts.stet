@@ -16,9 +16,16 @@ pub type Debt =
 // One line of the ledger: a debt, and the kits that it's owed to.
 pub data Entry { debt: Debt, kits: List<Text> }
 
+// Whether these are the two beads of this pair, with nothing left open.
+pub spec fn Copies.are_just(self, pair: Pair) -> Bool {
+  @stronger == pair.stronger() and @weaker == [pair.weaker()]
+}
+
 // Sums up some pairs that look alike.
 pub fn Copies.of(pairs: [Pair]) -> Copies {
   require not pairs.is_empty()
+  claim result.stronger == pairs[0].stronger()
+  claim if pairs is [only] { result.are_just(only) }
   claim every second: Allele {
     result.weaker.has(second) == pairs.any(pair => pair.weaker() == second)
   }
@@ -31,6 +38,7 @@ pub fn Copies.of(pairs: [Pair]) -> Copies {
 
 pub fn Copies.on(card: Card, gene: Gene) -> Copies {
   claim every second: Allele { result.weaker.has(second) == card.could_have(gene, second) }
+  claim card.clues.at(gene) == :unseen or card.clues.at(gene).puts_on_top(result.stronger)
 
   Copies.of(card.pairs(gene))
 }
@@ -61,6 +69,10 @@ pub fn Copies.possible(album: [Generation], gene: Gene, at: Size, sex: Sex) -> C
     result.weaker.has(second) == could_have(album, gene, at, sex, second)
   }
 
+  claim if album[at].parents is some(parents) and parents.of(sex).clues.at(gene) != :unseen {
+    parents.of(sex).clues.at(gene).puts_on_top(result.stronger)
+  }
+
   couples = solver.possible_couples(album, gene, at)
 
   // Genes are inherited independently, so one gene's strand can be swapped into any pedigree.
@@ -76,6 +88,7 @@ pub fn Copies.possible(album: [Generation], gene: Gene, at: Size, sex: Sex) -> C
     prove explains(swapped, album) and swapped.at(gene) == strand
   }
 
+  prove every couple in couples { album[at].fits(gene, couple) }
   Copies.of(solver.pairs_of(sex, couples))
 }
 

@@ -211,7 +211,14 @@ pub fn Game.revealed(self) -> Pedigree? {
   if @stage == :finished { @pedigree } else { none }
 }
 
-pub fn Game.household(self, at: Size) -> Household? { Household.of(@album, try @revealed(), at) }
+pub fn Game.household(self, at: Size) -> Household? {
+  claim (result is none) == (@stage != :finished)
+  claim if result is some(household) and @revealed() is some(pedigree) {
+    household == Household.of(@album, pedigree, at)
+  }
+
+  Household.of(@album, try @revealed(), at)
+}
 
 // Nobody is ever stuck: every fair has a pair that genes can explain, and `propose` accepts those.
 pub proof fn every_fair_has_an_answer(game: Game) {

@@ -3,7 +3,7 @@ import ./album { as_tended, could_have }
 import ./cards { Card }
 import ./debts { Copies, Entry }
 import ./game { Game, remembers }
-import ./genes { Allele, Gene, Sex }
+import ./genes { Allele, Gene, Pair, Sex }
 import ./levels { Level }
 import ./lineage { Life }
 
@@ -14,6 +14,13 @@ pub data Reading { key gene: Gene, copies: Copies, source: Source }
 
 pub data Subject { card: Card, readings: List<Reading> }
 
+// Whether there's a column of beads for each of the level's genes, with the card's look on top.
+pub spec fn Subject.looks_like(self, card: Card, level: Level) -> Bool {
+  @card == card and @readings.size == level.gene_count and every place, reading in @readings {
+    Int(reading.gene) == place and card.clues.at(reading.gene).puts_on_top(reading.copies.stronger)
+  }
+}
+
 // An animal of which nothing is known beyond its card.
 pub fn Subject.of(card: Card, level: Level) -> Subject {
   claim result.card == card and result.readings.size == level.gene_count
@@ -22,6 +29,8 @@ pub fn Subject.of(card: Card, level: Level) -> Subject {
       reading.copies.weaker.has(second) == card.could_have(reading.gene, second)
     }
   }
+
+  claim if card.is_dealt_for(level) { result.looks_like(card, level) }
 
   readings = level.genes().map(gene => {
     has_papers = card.clues.at(gene) is :both(_, _) and not gene.blends()
@@ -39,6 +48,16 @@ pub fn Subject.of(card: Card, level: Level) -> Subject {
 // then, so a later arrival doesn't change it.
 pub fn parent(game: Game, at: Size, sex: Sex) -> Subject? {
   claim (result is none) == (game.album[at].parents is none)
+  claim if result is some(subject) and game.album[at].parents is some(parents) {
+    subject.looks_like(parents.of(sex), game.level)
+  }
+
+  // In the finished tree, the beads are the revealed pedigree's own.
+  claim if result is some(subject) and game.revealed() is some(pedigree) {
+    every reading in subject.readings {
+      reading.copies.are_just(pedigree.at(reading.gene)[at].parent(sex))
+    }
+  }
 
   // A chore rules out no copy that the animal could have, and leaves open none that it can't.
   claim if result is some(subject) and game.stage != :finished {
@@ -91,6 +110,29 @@ pub proof fn a_finding_lasts(then: Game, later: Game, gene: Gene) {
 }
 
 pub fn litter(game: Game, at: Size) -> List<Subject> {
+  claim result.size == game.album[at].litter.size
+  claim every place, kit in result { kit.looks_like(game.album[at].litter[place], game.level) }
+
+  // Until the end, a kit gives away nothing but its card.
+  claim if game.stage != :finished {
+    every kit in result {
+      every reading in kit.readings {
+        every second: Allele {
+          reading.copies.weaker.has(second) == kit.card.could_have(reading.gene, second)
+        }
+      }
+    }
+  }
+
+  // Then its beads are the ones that the album shows it getting from its parents.
+  claim if game.household(at) is some(household) {
+    every place, kit in result {
+      every reading in kit.readings {
+        reading.copies.are_just(household.litter[place].genome.at(reading.gene))
+      }
+    }
+  }
+
   var kits = game.album[at].litter.map(card => Subject.of(card, game.level))
   if game.household(at) is some(household) {
     for place, life in household.litter { kits[place].reveal(life) }
@@ -101,7 +143,54 @@ pub fn litter(game: Game, at: Size) -> List<Subject> {
 
 // Turns over the beads that were still hidden when the game ended.
 fn Subject.reveal(edit self, life: Life) {
+  claim @card == old @card and @readings.size == old @readings.size
+  claim every place, reading in @readings {
+    reading.gene == old @readings[place].gene
+      and reading.copies.are_just(life.genome.at(reading.gene))
+  }
+
   for edit reading in @readings { reading.copies = Copies.of([life.genome.at(reading.gene)]) }
+}
+
+// Anyone can check the finished tree by its beads alone. Each kit, and each heir, has one bead of
+// every gene from its mother's two and the other from its father's.
+pub proof fn every_bead_comes_from_a_parent(
+  game: Game,
+  at: Size,
+  gene: Gene,
+  mother: Subject,
+  father: Subject,
+  kit: Subject,
+) {
+  require game.stage == :finished and at < game.album.size and game.level.uses(gene)
+  require parent(game, at, :doe) == mother and parent(game, at, :buck) == father
+  require litter(game, at).has(kit)
+    or (at > 0 and parent(game, at - 1, game.album[at - 1].line) == kit)
+
+  claim any pair: Pair {
+    kit.copies(gene).are_just(pair)
+      and has_bead(mother.copies(gene), pair.from_mother)
+      and has_bead(father.copies(gene), pair.from_father)
+  }
+
+  if game.revealed() is some(pedigree) and game.household(at) is some(household) {
+    couple = pedigree.at(gene)[at]
+    prove mother.copies(gene).are_just(couple.mother)
+      and father.copies(gene).are_just(couple.father)
+    if litter(game, at).find(kit) is some(place) {
+      pair = household.litter[place].genome.at(gene)
+      prove kit.copies(gene).are_just(pair)
+      prove couple.can_have(pair)
+    } else {
+      pair = pedigree.at(gene)[at - 1].parent(game.album[at - 1].line)
+      prove kit.copies(gene).are_just(pair)
+      prove couple.can_have(pair)
+    }
+  }
+}
+
+spec fn has_bead(copies: Copies, allele: Allele) -> Bool {
+  copies.stronger == allele or copies.weaker == [allele]
 }
 
 pub fn was_tended(game: Game, at: Int, gene: Gene) -> Bool {

@@ -12,6 +12,20 @@ pub data Chapter { mother: Life, father: Life, kits: List<Life>, caption: Text, 
 pub data Paid { key look: Text, beads: List<Allele>, carriers: List<Text>, sentences: List<Text> }
 
 pub fn chapter(game: Game, at: Size) -> Chapter? {
+  claim (result is none) == (game.stage != :finished)
+
+  // A page has the same animals and genes as the tree, with the heir before its littermates.
+  claim if result is some(page) and game.household(at) is some(household) {
+    page.mother == household.mother
+      and page.father == household.father
+      and if at == 0 {
+        page.kits == household.litter
+      } else {
+        game.household(at - 1) is some(younger)
+          and page.kits == [younger.parent(game.album[at - 1].line)] + household.litter
+      }
+  }
+
   household = try game.household(at)
   var kits = copy household.litter
   if at > 0 {
