@@ -105,13 +105,29 @@ pub fn Copies.debt(self) -> Debt {
     }
   }
 
+  // It asks for no less than it could, except that a "?" only asks for the copy that shows.
+  claim if @weaker.has(@stronger) and @weaker.size > 1 {
+    result == :from_either(@stronger)
+  } else if @weaker == [:y] and @stronger != :y {
+    result == :from_mother(@stronger)
+  } else {
+    every couple: Couple {
+      if result.is_paid_by(couple) {
+        any second in @weaker {
+          couple.can_have(Pair { from_mother: @stronger, from_father: second })
+            or couple.can_have(Pair { from_mother: second, from_father: @stronger })
+        }
+      }
+    }
+  }
+
   if @weaker == [@stronger] { return :from_both(@stronger) }
   if @weaker == [:y] { return :from_mother(@stronger) }
   if @is_open() { return :from_either(@stronger) }
   :one_from_each(@stronger, @weaker)
 }
 
-spec fn Debt.is_paid_by(self, couple: Couple) -> Bool {
+pub spec fn Debt.is_paid_by(self, couple: Couple) -> Bool {
   (mother, father) = (couple.mother, couple.father)
   match self {
     :from_both(allele) => mother.has(allele) and father.has(allele)
@@ -123,8 +139,25 @@ spec fn Debt.is_paid_by(self, couple: Couple) -> Bool {
   }
 }
 
+// Whether the ledger has a line for this debt, with this kit's name on it.
+pub spec fn lists(entries: [Entry], name: Str, debt: Debt) -> Bool {
+  any entry in entries { entry.debt == debt and entry.kits.has(name) }
+}
+
 // Lists what some named kits are owed for one gene, with each debt once.
 pub fn ledger(kits: [(Text, Copies)]) -> List<Entry> {
+  claim every kit in kits { lists(result, kit.0, kit.1.debt()) }
+  claim every entry in result {
+    not entry.kits.is_empty() and every name in entry.kits {
+      any kit in kits { kit.0 == name and kit.1.debt() == entry.debt }
+    }
+  }
+
+  claim result.sum(entry => entry.kits.size) == kits.size
+  claim every later in 0..result.size {
+    every earlier in 0..later { result[earlier].debt != result[later].debt }
+  }
+
   var entries = List<Entry>()
   for (name, copies) in kits {
     debt = copies.debt()

@@ -1,11 +1,13 @@
 // What the player knows of each animal's genes, as it's shown under the animal.
-import ./album { as_tended, could_have }
+import ./album { Generation, Pedigree, as_tended, could_have, explains }
 import ./cards { Card }
-import ./debts { Copies, Entry }
+import ./debts { Copies, Entry, lists }
 import ./game { Game, remembers }
 import ./genes { Allele, Gene, Pair, Sex }
 import ./levels { Level }
 import ./lineage { Life }
+
+part proofs/readings
 
 // How the player came to know the second copy.
 pub type Source = look | papers | tending
@@ -202,10 +204,60 @@ pub fn was_tended(game: Game, at: Int, gene: Gene) -> Bool {
 pub data Account { key gene: Gene, entries: List<Entry>, unchecked: Text? }
 
 pub fn accounts(game: Game) -> List<Account> {
+  spec at_fair = game.visits.size - 1
+  claim result.size == game.level.gene_count
+  claim every place, account in result { Int(account.gene) == place }
+
+  // Every kit is listed, the heir too, with the debt of the beads that it has in the tree.
+  claim every account in result {
+    every kit in litter(game, at_fair) {
+      lists(account.entries, kit.card.name, kit.copies(account.gene).debt())
+    }
+  }
+
+  claim if at_fair > 0 and parent(game, at_fair - 1, game.album[at_fair - 1].line) is some(kit) {
+    every account in result {
+      lists(account.entries, kit.card.name, kit.copies(account.gene).debt())
+    }
+  }
+
+  // The ledger has just as many names as there are kits.
+  claim every account in result {
+    account.entries.sum(entry => entry.kits.size)
+      == game.album[at_fair].litter.size + min(at_fair, 1)
+  }
+
+  // The ledger never asks for what the real parents might not have.
+  claim if game.stage != :finished {
+    every pedigree: Pedigree {
+      if explains(pedigree, game.album) {
+        every account in result {
+          every entry in account.entries {
+            entry.debt.is_paid_by(pedigree.at(account.gene)[at_fair])
+          }
+        }
+      }
+    }
+  }
+
   at = game.at()
   heir = if at > 0 { parent(game, at - 1, game.album[at - 1].line) } else { none }
   var kits = litter(game, at)
   if heir is some(subject) { kits.insert(0, subject) }
+
+  prove every pedigree: Pedigree, gene: Gene {
+    if game.stage != :finished and explains(pedigree, game.album) and game.level.uses(gene) {
+      every kit in kits { kit.copies(gene).debt().is_paid_by(pedigree.at(gene)[at]) }
+    }
+  } by {
+    prove every kit in litter(game, at) {
+      kit.copies(gene).debt().is_paid_by(pedigree.at(gene)[at])
+    } by {
+      a_kits_debt_is_true(game, pedigree, gene, kit)
+    }
+
+    if heir is some(subject) { an_heirs_debt_is_true(game, pedigree, gene, subject) }
+  }
 
   game.level.genes().map(gene => {
     is_unchecked = heir is some(subject)
@@ -213,10 +265,21 @@ pub fn accounts(game: Game) -> List<Account> {
       and not was_tended(game, at - 1, gene)
     Account {
       gene,
-      entries: debts.ledger(kits.map(kit => (kit.card.name, kit.copies(gene)))),
+      entries: ledger_of(kits, gene),
       unchecked: if is_unchecked { kits[0].card.name } else { none },
     }
   })
+}
+
+fn ledger_of(kits: [Subject], gene: Gene) -> List<Entry> {
+  proved require every kit in kits { Int(gene) < kit.readings.size }
+  claim every kit in kits { lists(result, kit.card.name, kit.copies(gene).debt()) }
+  claim result.sum(entry => entry.kits.size) == kits.size
+  claim every entry in result {
+    any kit in kits { kit.copies(gene).debt() == entry.debt }
+  }
+
+  debts.ledger(kits.map(kit => (kit.card.name, kit.copies(gene))))
 }
 
 // A level's genes are the first few of all the genes, so a gene's number is its place.
