@@ -1,7 +1,7 @@
 // One game, from the first litter to the founders. Only the moves here can change it.
 import json { Json }
 import random
-import ./album { Generation, Parents, Pedigree, explains, with_parents }
+import ./album { Generation, Parents, Pedigree, explains, explains_youngest, with_parents }
 import ./fairs { Fair, Order, Pick }
 import ./genes { Gene }
 import ./levels { Level }
@@ -10,6 +10,8 @@ import ./litters
 import ./names { Names }
 import ./objections { Objection, objections }
 import ./solver
+
+part proofs/game
 
 // A pair can be looked at closely this many times before they're newborn.
 pub const chores_per_visit = 2
@@ -136,6 +138,11 @@ pub fn Game.propose(edit self, pick: Pick) -> ignorable Bool {
     }
   }
 
+  // So the page has a reason to give for each pair that's refused, and none for any other.
+  claim if offered is not none and earlier.objections_to(pick) returns found {
+    result == found.is_empty()
+  }
+
   if @stage != :choosing { return false }
   at = @at()
   parents = @visits[at].fair.parents(pick) else return false
@@ -152,7 +159,13 @@ pub fn Game.propose(edit self, pick: Pick) -> ignorable Bool {
 
 // Why a pair from the fair would be refused. It's empty if they'd be accepted.
 pub fn Game.objections_to(self, pick: Pick) -> List<Objection> {
+  claim if @visit().fair.parents(pick) is some(parents) {
+    proposed = with_parents(@album, @at(), parents)
+    result.is_empty() == any pedigree: Pedigree { explains(pedigree, proposed) }
+  }
+
   parents = @visit().fair.parents(pick) else panic("that pair isn't at the fair")
+  proof only_the_levels_genes_matter(self, parents)
   objections(with_parents(@album, @at(), parents), @at(), @level.genes())
 }
 

@@ -3,7 +3,7 @@
 import ./album { Generation, Parents, heir }
 import ./cards { Card }
 import ./debts { Copies }
-import ./genes { Allele, Gene, Pair }
+import ./genes { Allele, Couple, Gene, Pair }
 import ./solver
 
 // A kit that the pair couldn't have had. `hides` is the hidden debt at fault, if its look isn't.
@@ -21,6 +21,19 @@ pub data Objection { gene: Gene, reason: Reason }
 
 // Lists the genes that rule out the parents of generation `at`.
 pub fn objections(album: [Generation], at: Size, genes: [Gene]) -> List<Objection> {
+  require at < album.size
+  claim every gene: Gene {
+    result.any(objection => objection.gene == gene)
+      == (genes.has(gene) and not solver.can_explain(album, gene))
+  }
+
+  prove every gene: Gene {
+    solver.can_explain(album, gene)
+      == any couple: Couple { solver.can_stand(couple, album, gene, album.size - 1) }
+  } by {
+    solver.founders_decide(album, gene)
+  }
+
   genes
     .filter(gene => solver.couples(album, gene, album.size - 1).is_empty())
     .map(gene => Objection { gene, reason: diagnose(album, at, gene) })

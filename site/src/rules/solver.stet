@@ -2,7 +2,7 @@
 // founders, keeping the couples that could have had everyone below them.
 import random { Rng }
 import ./album { Generation, Pedigree, explains, explains_youngest }
-import ./genes { Couple, Gene, Pair, Sex, per_gene }
+import ./genes { Couple, Gene, Pair, PerGene, Sex, per_gene }
 import ./lists { combine, pick }
 
 part proofs/solver
@@ -22,6 +22,13 @@ pub spec fn can_stand(couple: Couple, album: [Generation], gene: Gene, at: Int) 
 pub spec fn is_possible(couple: Couple, album: [Generation], gene: Gene, at: Int) -> Bool {
   0 <= at < album.size and any strand: List<Couple> {
     strand.size == album.size and explains_youngest(strand, album, gene) and strand[at] == couple
+  }
+}
+
+// Whether there's any explanation of one gene in the whole album.
+pub spec fn can_explain(album: [Generation], gene: Gene) -> Bool {
+  any strand: List<Couple> {
+    strand.size == album.size and explains_youngest(strand, album, gene)
   }
 }
 

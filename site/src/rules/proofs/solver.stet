@@ -1,4 +1,4 @@
-// The lemmas that show `possible_couples` to be exact.
+// The lemmas that show the solver's answers to be exact.
 part of solver
 
 // Whether a couple are the founders, or their heir could be born to a possible couple.
@@ -75,6 +75,48 @@ proof fn has_descendants(couple: Couple, album: [Generation], gene: Gene, at: Si
           and couple.can_have(strand[at - 1].parent(album[at - 1].line)) {
         explains_youngest(strand + [couple], album, gene)
       }
+    }
+  }
+}
+
+// A gene can be explained just when the climb reaches the founders.
+pub proof fn founders_decide(album: [Generation], gene: Gene) {
+  require not album.is_empty()
+  claim can_explain(album, gene)
+    == any couple: Couple { can_stand(couple, album, gene, album.size - 1) }
+
+  prove every strand: List<Couple> {
+    if strand.size == album.size and explains_youngest(strand, album, gene) {
+      can_stand(strand[album.size - 1], album, gene, album.size - 1)
+    }
+  } by {
+    none_is_missed(strand, album, gene, album.size - 1)
+  }
+
+  prove every couple: Couple {
+    if can_stand(couple, album, gene, album.size - 1) { can_explain(album, gene) }
+  } by {
+    has_descendants(couple, album, gene, album.size - 1)
+  }
+}
+
+// An explanation of each gene by itself makes an explanation of them all.
+pub proof fn genes_are_independent(album: [Generation]) {
+  claim (any pedigree: Pedigree { explains(pedigree, album) })
+    == every gene: Gene { can_explain(album, gene) }
+
+  prove every spots: List<Couple>, horns: List<Couple>, fleece: List<Couple>, coat: List<Couple>, ears: List<Couple> {
+    if spots.size == album.size
+        and explains_youngest(spots, album, :spots)
+        and horns.size == album.size
+        and explains_youngest(horns, album, :horns)
+        and fleece.size == album.size
+        and explains_youngest(fleece, album, :fleece)
+        and coat.size == album.size
+        and explains_youngest(coat, album, :coat)
+        and ears.size == album.size
+        and explains_youngest(ears, album, :ears) {
+      explains(PerGene { spots, horns, fleece, coat, ears }, album)
     }
   }
 }
