@@ -2,7 +2,7 @@
 import ./album { Generation, Pedigree, could_have, explains, explains_youngest }
 import ./cards { Card }
 import ./genes { Allele, Couple, Gene, Pair, Sex, per_gene }
-import ./solver
+import ./solver { can_stand }
 
 // What's known of an animal's two copies: the one that shows, and what the other could be.
 pub data Copies { stronger: Allele, weaker: List<Allele> }
@@ -19,6 +19,10 @@ pub data Entry { debt: Debt, kits: List<Text> }
 // Whether these are the two beads of this pair, with nothing left open.
 pub spec fn Copies.are_just(self, pair: Pair) -> Bool {
   @stronger == pair.stronger() and @weaker == [pair.weaker()]
+}
+
+pub spec fn Copies.allows(self, pair: Pair) -> Bool {
+  @stronger == pair.stronger() and @weaker.has(pair.weaker())
 }
 
 // Sums up some pairs that look alike.
@@ -43,6 +47,24 @@ pub fn Copies.on(card: Card, gene: Gene) -> Copies {
   Copies.of(card.pairs(gene))
 }
 
+// Whether these are just the copies that the parent can have, going by its descendants.
+pub spec fn Copies.sums_up_standing(
+  self,
+  album: [Generation],
+  gene: Gene,
+  at: Size,
+  sex: Sex,
+) -> Bool {
+  every couple: Couple {
+    if can_stand(couple, album, gene, at) { @allows(couple.parent(sex)) }
+  }
+    and every second in @weaker {
+      any couple: Couple {
+        can_stand(couple, album, gene, at) and couple.parent(sex).weaker() == second
+      }
+    }
+}
+
 // What a parent's copies have to be, given all of their descendants.
 pub fn Copies.owed(album: [Generation], gene: Gene, at: Size, sex: Sex) -> Copies {
   // No explanation of the album ever goes against what this has told the player.
@@ -52,7 +74,12 @@ pub fn Copies.owed(album: [Generation], gene: Gene, at: Size, sex: Sex) -> Copie
     }
   }
 
+  claim if album[at].parents is some(parents) and parents.of(sex).clues.at(gene) != :unseen {
+    result.sums_up_standing(album, gene, at, sex)
+  }
+
   couples = solver.couples(album, gene, at)
+  prove every couple in couples { album[at].fits(gene, couple) }
   prove every strand: List<Couple> {
     if at < strand.size and explains_youngest(strand, album, gene) { couples.has(strand[at]) }
   } by {

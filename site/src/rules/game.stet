@@ -8,7 +8,7 @@ import ./levels { Level }
 import ./lineage { Household }
 import ./litters
 import ./names { Names }
-import ./objections { Objection, objections }
+import ./objections { Objection, is_in_view, objections }
 import ./solver
 
 part proofs/game
@@ -164,9 +164,24 @@ pub fn Game.objections_to(self, pick: Pick) -> List<Objection> {
     result.is_empty() == any pedigree: Pedigree { explains(pedigree, proposed) }
   }
 
+  // Each reason is true of the kit and the gene that it names.
+  claim if @visit().fair.parents(pick) is some(parents) {
+    every objection in result {
+      objection.is_true_of(with_parents(@album, @at(), parents), @at())
+    }
+  }
+
   parents = @visit().fair.parents(pick) else panic("that pair isn't at the fair")
   proof only_the_levels_genes_matter(self, parents)
-  objections(with_parents(@album, @at(), parents), @at(), @level.genes())
+  proposed = with_parents(@album, @at(), parents)
+  found = objections(proposed, @at(), @level.genes())
+  prove every gene: Gene { @level.genes().has(gene) == @level.uses(gene) }
+  prove every objection in found {
+    @level.uses(objection.gene) and not solver.can_explain(proposed, objection.gene)
+  }
+
+  prove found.is_empty() or not solver.can_explain(proposed, found[0].gene)
+  found
 }
 
 pub fn Game.can_tend(self, gene: Gene) -> Bool {

@@ -1,10 +1,13 @@
 // Why a pair can't be the parents. The solver decides that, and this file finds the simplest
 // reason.
-import ./album { Generation, Parents, heir }
+import ./album { Generation, Parents, explains_youngest, heir }
 import ./cards { Card }
 import ./debts { Copies }
-import ./genes { Allele, Couple, Gene, Pair }
-import ./solver
+import ./genes { Allele, Couple, Gene, Pair, Sex }
+import ./solver { can_stand }
+
+part true_reasons
+part proofs/objections
 
 // A kit that the pair couldn't have had. `hides` is the hidden debt at fault, if its look isn't.
 pub data Kit { card: Card, hides: List<Allele> }
@@ -25,6 +28,10 @@ pub fn objections(album: [Generation], at: Size, genes: [Gene]) -> List<Objectio
   claim every gene: Gene {
     result.any(objection => objection.gene == gene)
       == (genes.has(gene) and not solver.can_explain(album, gene))
+  }
+
+  claim every objection in result {
+    if is_in_view(album, at, objection.gene) { objection.is_true_of(album, at) }
   }
 
   prove every gene: Gene {
@@ -48,6 +55,9 @@ pub fn Reason.is_subtle(self) -> Bool {
 }
 
 fn diagnose(album: [Generation], at: Size, gene: Gene) -> Reason {
+  proved require at < album.size and not solver.can_explain(album, gene)
+  claim if is_in_view(album, at, gene) { Objection { gene, reason: result }.is_true_of(album, at) }
+
   generation = album[at]
   parents = generation.parents else panic("there is no pair to object to")
 
@@ -57,16 +67,43 @@ fn diagnose(album: [Generation], at: Size, gene: Gene) -> Reason {
 
   if solver.couples(album, gene, at).is_empty() { return :too_varied }
   needs = Copies.owed(album, gene, at, generation.line)
+  proof if is_in_view(album, at, gene) { blame_the_founders(needs, album, gene, at) }
   :founders(parents.of(generation.line), needs, album.size - 1 - at)
 }
 
 // Each kit with the pairs that it could have. The heir comes last, and again with its hidden debt.
 fn kits_to_explain(album: [Generation], at: Size, gene: Gene) -> List<(Kit, List<Pair>)> {
+  proved require at < album.size
+  claim if is_in_view(album, at, gene) {
+    every item in result {
+      item.0.is_of(album, at, gene) and item.0.has_just(item.1, gene)
+    }
+  }
+
+  claim every card in album[at].litter {
+    any item in result { item.0 == Kit { card, hides: [] } }
+  }
+
+  claim if is_in_view(album, at, gene) and at > 0 {
+    every pair in result[result.size - 1].1 {
+      any below: Couple {
+        can_stand(below, album, gene, at - 1) and below.parent(album[at - 1].line) == pair
+      }
+    }
+  }
+
   var kits = album[at].litter.map(card => (Kit { card, hides: [] }, card.pairs(gene)))
   if heir(album, at - 1) is some(card) {
     owed = solver.pairs_of(card.sex, solver.couples(album, gene, at - 1))
     kits.push((Kit { card, hides: [] }, card.pairs(gene)))
-    kits.push((Kit { card, hides: Copies.of(owed).weaker }, owed))
+    debtor = Kit { card, hides: Copies.of(owed).weaker }
+    proof if is_in_view(album, at, gene) {
+      prove are_owed(owed, album, gene, at - 1)
+      hidden_copies_say_it_all(debtor, owed, album, gene, at - 1)
+      prove debtor.is_of(album, at, gene)
+    }
+
+    kits.push((debtor, owed))
   }
 
   kits
@@ -74,13 +111,15 @@ fn kits_to_explain(album: [Generation], at: Size, gene: Gene) -> List<(Kit, List
 
 // Why these parents couldn't have a kit with any of these pairs, if they couldn't.
 fn mismatch(parents: Parents, kit: Kit, pairs: [Pair], gene: Gene) -> Reason? {
-  for parent in [parents.mother, parents.father] {
-    needs = alleles_where(allele => pairs.any(pair => pair.copy_from(parent.sex) == allele))
-    gives = could_give(parent, gene)
-    if not needs.any(allele => gives.has(allele)) {
-      return :cannot_give(kit, parent, needs, gives.filter(allele => allele != :y))
-    }
+  spec is_fair =
+    kit.has_just(pairs, gene) and parents.mother.sex == :doe and parents.father.sex == :buck
+  claim if is_fair and result is some(reason) { reason.is_a_mismatch(parents, kit, gene) }
+  claim if is_fair and result is none {
+    any pair in pairs { can_bear(parents, gene, pair) }
   }
+
+  if shortfall(parents.mother, kit, pairs, gene) is some(reason) { return reason }
+  if shortfall(parents.father, kit, pairs, gene) is some(reason) { return reason }
 
   on_offer = could_give(parents.mother, gene) + could_give(parents.father, gene)
   copies = Copies.of(pairs)
@@ -89,10 +128,32 @@ fn mismatch(parents: Parents, kit: Kit, pairs: [Pair], gene: Gene) -> Reason? {
     return :neither_has(kit, copies.weaker)
   }
 
+  proof if is_fair { the_offers_match_up(parents, kit, pairs, gene) }
   none
 }
 
+// Why this one parent has nothing to give a kit with any of these pairs, if it hasn't.
+fn shortfall(parent: Card, kit: Kit, pairs: [Pair], gene: Gene) -> Reason? {
+  claim (result is none) == any pair in pairs { can_give(parent, gene, pair.copy_from(parent.sex)) }
+  claim if result is some(reason) {
+    reason is :cannot_give(named, giver, needs, gives)
+      and named == kit
+      and giver == parent
+      and every allele: Allele {
+        needs.has(allele) == pairs.any(pair => pair.copy_from(parent.sex) == allele)
+          and gives.has(allele) == (allele != :y and can_give(parent, gene, allele))
+      }
+  }
+
+  needs = alleles_where(allele => pairs.any(pair => pair.copy_from(parent.sex) == allele))
+  gives = could_give(parent, gene)
+  if needs.any(allele => gives.has(allele)) { return none }
+  :cannot_give(kit, parent, needs, gives.filter(allele => allele != :y))
+}
+
 fn could_give(parent: Card, gene: Gene) -> List<Allele> {
+  claim every allele: Allele { result.has(allele) == can_give(parent, gene, allele) }
+
   pairs = parent.pairs(gene)
   alleles_where(allele => pairs.any(pair => pair.has(allele)))
 }

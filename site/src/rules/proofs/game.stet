@@ -10,6 +10,18 @@ proof fn only_the_levels_genes_matter(game: Game, parents: Parents) {
     not game.level.uses(gene) or solver.can_explain(proposed, gene)
   }
 
+  claim every gene: Gene {
+    if game.level.uses(gene) { is_in_view(proposed, game.at(), gene) }
+  }
+
+  prove every page in 0..=game.at() {
+    proposed[page].parents is some(couple)
+      and couple.mother.sex == :doe
+      and couple.father.sex == :buck
+  } by {
+    prove game.album[page].fits(:ears, game.pedigree.ears[page])
+  }
+
   prove every gene: Gene {
     if not game.level.uses(gene) { explains_youngest(game.pedigree.at(gene), proposed, gene) }
   }
