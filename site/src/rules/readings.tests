@@ -1,43 +1,23 @@
-import ./album { Parents, with_parents }
-import ./cards { Clue }
 import ./game { PuzzleNumber }
-import ./genes { per_gene }
-import ./solver
+import ./model { Animal, Beads }
 import ./walkthrough { right_picks }
 import ./words
 
 // How one visit is played: which right pair is taken, and which chore comes first.
 data Choice { pair: u8, chore: u8 }
 
-// The model gives the parent papers for each second copy in turn, and asks whether the fair would
-// have accepted that animal.
-fn model_copies(game: Game, gene: Gene, sex: Sex) -> Copies {
-  parents = game.album[game.at()].parents else panic("there is no pair to tend")
-  card = parents.of(sex)
-  on_card = Copies.on(card, gene)
-  weaker = on_card.weaker.filter(second => {
-    papers = Clue.both(on_card.stronger, second)
-    clues = per_gene(other => if other == gene { papers } else { card.clues.at(other) })
-    tried = match sex {
-      :doe => Parents { ..parents, mother: Card { ..card, clues } }
-      :buck => Parents { ..parents, father: Card { ..card, clues } }
-    }
-
-    pages = with_parents(game.album, game.at(), tried)
-    not solver.couples(pages, gene, pages.size - 1).is_empty()
-  })
-
-  Copies { ..on_card, weaker }
+fn beads_of(copies: Copies) -> List<Beads> {
+  copies.weaker.map(second => Beads { top: copies.stronger.name, second: second.name })
 }
 
-fn model_sentence(card: Card, gene: Gene, copies: Copies) -> Text {
-  (name, shown) = (card.name, copies.stronger)
-  if Copies.on(card, gene).weaker.size == 1 {
-    "{name} is {words.copies(copies)}, as you knew."
-  } else if copies.weaker.all(second => second == shown) {
-    "{name} has to be pure {shown.name}."
-  } else if not copies.weaker.has(shown) {
-    "{name} looks {shown.name}, but has to be hiding {words.any_of(copies.weaker)}."
+fn model_sentence(animal: Animal, found: [Beads]) -> Text {
+  (name, shown, seconds) = (animal.name, found[0].top, found.map(beads => beads.second))
+  if animal.options is [known] {
+    "{name} is {known.described()}, as you knew."
+  } else if seconds == [shown] {
+    "{name} has to be pure {shown}."
+  } else if not seconds.has(shown) {
+    "{name} looks {shown}, but has to be hiding {model.either(seconds)}."
   } else {
     "{name} isn't certain to be hiding anything."
   }
@@ -48,7 +28,7 @@ test "every chore of a game says what's possible, and the tree and the ledger ke
   number: PuzzleNumber,
   choices: [Choice; 4],
 ) {
-  var game = Game(level, number), found = List<(Size, Sex, Gene, Copies)>()
+  var game = Game(level, number), found = List<(Size, Sex, Gene, List<Beads>)>()
   for at, choice in choices[..level.visits] {
     picks = right_picks(game)
     game.propose(picks[Int(choice.pair) % picks.size])
@@ -57,25 +37,26 @@ test "every chore of a game says what's possible, and the tree and the ledger ke
       for sex in Sex.all {
         subject = parent(game, at, sex) else panic("there is no pair to tend")
         is_debt = subject.readings[Int(gene)].source == :tending
-        copies = model_copies(game, gene, sex)
+        family = model.pages(game.album, gene)
+        possible = model.possible(family, at, sex)
         expect words.finding(subject.card.name, subject.copies(gene), is_debt)
-          == model_sentence(subject.card, gene, copies)
-        found.push((at, sex, gene, copies))
+          == model_sentence(family[at].parent(sex), possible)
+        found.push((at, sex, gene, possible))
       }
     }
 
     game.tuck_in()
-    for (earlier, sex, gene, copies) in found {
+    for (earlier, sex, gene, possible) in found {
       subject = parent(game, earlier, sex) else panic("a parent has gone")
       if game.stage == :finished {
-        expect subject.copies(gene).weaker is [revealed] and copies.weaker.has(revealed)
+        expect beads_of(subject.copies(gene)) is [revealed] and possible.has(revealed)
         continue
       }
 
-      expect subject.copies(gene) == copies
+      expect beads_of(subject.copies(gene)) == possible
       if earlier == at and sex == game.album[at].line {
         line = copy accounts(game)[Int(gene)].entries[0]
-        expect line.kits[0] == subject.card.name and line.debt == copies.debt()
+        expect line.kits[0] == subject.card.name and line.debt == subject.copies(gene).debt()
       }
     }
   }
