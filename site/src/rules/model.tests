@@ -65,7 +65,8 @@ pub fn Beads.has(self, bead: Str) -> Bool { @top == bead or @second == bead }
 
 // A son's "y" can only be his father's, so his other ear has to be his mother's.
 pub fn can_be_born(kit: Beads, mother: Beads, father: Beads) -> Bool {
-  (mother.has(kit.top) and father.has(kit.second)) or (mother.has(kit.second) and father.has(kit.top))
+  (mother.has(kit.top) and father.has(kit.second))
+    or (mother.has(kit.second) and father.has(kit.top))
 }
 
 // Breeds forward from the oldest page, keeping every couple that could have had its litter.
@@ -79,7 +80,8 @@ pub fn is_explained(family: [Page]) -> Bool {
     older.clear()
     for mother in page.mother.options {
       for father in page.father.options {
-        has_litter = page.kits.all(kit => kit.options.any(beads => can_be_born(beads, mother, father)))
+        has_litter =
+          page.kits.all(kit => kit.options.any(beads => can_be_born(beads, mother, father)))
         if has_litter and born.has(if page.line == :doe { mother } else { father }) {
           older.push((mother, father))
         }

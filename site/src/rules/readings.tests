@@ -1,10 +1,7 @@
 import ./game { PuzzleNumber }
 import ./model { Animal, Beads }
-import ./walkthrough { right_picks }
+import ./walkthrough { Choice, take_and_tend }
 import ./words
-
-// How one visit is played: which right pair is taken, and which chore comes first.
-data Choice { pair: u8, chore: u8 }
 
 fn beads_of(copies: Copies) -> List<Beads> {
   copies.weaker.map(second => Beads { top: copies.stronger.name, second: second.name })
@@ -30,9 +27,7 @@ test "every chore of a game says what's possible, and the tree and the ledger ke
 ) {
   var game = Game(level, number), found = List<(Size, Sex, Gene, List<Beads>)>()
   for at, choice in choices[..level.visits] {
-    picks = right_picks(game)
-    game.propose(picks[Int(choice.pair) % picks.size])
-    for turn in 0..Gene.all.size { game.tend(Gene.all[(turn + choice.chore) % Gene.all.size]) }
+    take_and_tend(edit game, choice)
     for gene in game.visit().chores {
       for sex in Sex.all {
         subject = parent(game, at, sex) else panic("there is no pair to tend")

@@ -12,6 +12,16 @@ pub fn right_picks(game: Game) -> List<Pick> {
   all_picks(game).filter(pick => game.objections_to(pick).is_empty())
 }
 
+// How one visit is played: which right pair is taken, and which chore comes first.
+pub data Choice { pair: u8, chore: u8 }
+
+// Takes a right pair and does both chores, but doesn't tuck them in.
+pub fn take_and_tend(edit game: Game, choice: Choice) {
+  picks = right_picks(game)
+  game.propose(picks[Int(choice.pair) % picks.size])
+  for turn in 0..Gene.all.size { game.tend(Gene.all[(turn + choice.chore) % Gene.all.size]) }
+}
+
 // Takes the last right pair and the first chores, and goes on to the next fair.
 pub fn play_visit(edit game: Game) {
   game.propose(right_picks(game).last() else panic("the fair has no answer"))

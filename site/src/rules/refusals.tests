@@ -1,0 +1,177 @@
+// Checks every pair at a fair against the model, down to the words of each reason.
+import ./album { Generation, Parents }
+import ./game { Game, PuzzleNumber }
+import ./genes { Gene, Sex }
+import ./levels { Level }
+import ./model { Animal, Beads, Page, can_be_born, either }
+import ./walkthrough { Choice, all_picks, take_and_tend }
+import ./words
+
+const too_varied = "They could have any one of these kits, but not all of them. "
+  + "Each parent has only two copies to share out."
+
+// What a refusal may say of a kit, and the beads that it could then have.
+data Told { opening: Text, sex: Sex, options: List<Beads> }
+
+fn their(sex: Sex) -> Str {
+  if sex == :doe { "her" } else { "his" }
+}
+
+fn by_its_card(kit: Animal, gene: Gene, has_papers: Bool) -> Told {
+  beads = kit.options[0]
+  look = match gene {
+    :fleece => if beads.top == beads.second { beads.top } else { "wavy" }
+    _ if has_papers => beads.described()
+    :ears => "{beads.top}-eared"
+    else => beads.top
+  }
+
+  Told { opening: "{kit.name} is {look}", sex: kit.sex, options: kit.options }
+}
+
+fn kits_told(album: [Generation], at: Size, gene: Gene) -> List<Told> {
+  pages = model.pages(album, gene)
+  var told = pages[at].kits.map(kit => by_its_card(kit, gene, false))
+  if at == 0 { return told }
+
+  line = pages[at - 1].line
+  heir = pages[at - 1].parent(line)
+  parents = album[at - 1].parents else panic("the heir hasn't been met")
+  seen = by_its_card(heir, gene, parents.of(line).clues.at(gene) is :both(_, _))
+  told.push(seen)
+
+  // A debt is only hidden if the heir can't be pure.
+  owed = model.possible(pages[..at], at - 1, line)
+  if owed != heir.options and owed.all(beads => beads.second != beads.top) {
+    hidden = either(owed.map(beads => beads.second))
+    opening = "{seen.opening} but owes {their(line)} descendants a hidden {hidden}"
+    told.push(Told { opening, sex: line, options: owed })
+  }
+
+  told
+}
+
+fn could_give(parent: Animal, gene: Gene) -> List<Text> {
+  model.ranking(gene).filter(bead => parent.options.any(beads => beads.has(bead)))
+}
+
+fn mismatches(kit: Told, page: Page, gene: Gene) -> List<Text> {
+  var sentences = List<Text>()
+  needs = model.ranking(gene).filter(bead => kit.options.any(beads => beads.has(bead)))
+  for parent in [page.mother, page.father] {
+    // A son has no ear gene from his father.
+    if gene == :ears and kit.sex == :buck and parent.sex == :buck { continue }
+
+    gives = could_give(parent, gene)
+    if needs.any(bead => gives.has(bead)) { continue }
+    role = if parent.sex == :doe { "mother" } else { "father" }
+    sentences.push(
+      "{kit.opening}, so {their(kit.sex)} {role} has to pass on {either(needs)}. "
+        + "{parent.name} can only give {either(gives)}."
+    )
+  }
+
+  on_offer = could_give(page.mother, gene) + could_give(page.father, gene) + ["y"]
+  for wanted in [kit.options[..1].map(beads => beads.top), kit.options.map(beads => beads.second)] {
+    if wanted.any(bead => on_offer.has(bead)) { continue }
+    sentences.push(
+      "{kit.opening}, so one parent has to pass on {either(wanted)}. Neither of these two can."
+    )
+  }
+
+  sentences
+}
+
+fn blame_of_the_founders(pages: [Page], at: Size) -> Text {
+  line = pages[at].line
+  child = if line == :doe { "daughter" } else { "son" }
+  kin = ["", "grand", "great-grand", "great-great-grand"][pages.size - 2 - at]
+  owed = model.possible(pages[..=at], at, line)
+  (top, seconds) = (owed[0].top, owed.map(beads => beads.second))
+  needed = if seconds == ["y"] or (seconds.size > 1 and seconds.has(top)) {
+    top
+  } else if top == "curly" and seconds == ["straight"] {
+    "wavy, from curly and straight"
+  } else {
+    Beads { top, second: either(seconds) }.described()
+  }
+
+  "{pages[at].parent(line).name} would be the founders' {kin}{child}, "
+    + "and would have to be {needed}. The founders can't hand that down."
+}
+
+// Every sentence that would be a true reason why this gene rules out the parents of page `at`.
+fn true_reasons(album: [Generation], at: Size, gene: Gene) -> List<Text> {
+  pages = model.pages(album, gene)
+  if model.is_explained(pages[..=at]) { return [blame_of_the_founders(pages, at)] }
+
+  page = pages[at]
+  kits = kits_told(album, at, gene)
+  can_have_each = kits.all(kit => kit.options.any(beads => {
+    page.mother.options.any(
+      mother => page.father.options.any(father => can_be_born(beads, mother, father))
+    )
+  }))
+
+  if can_have_each { [too_varied] } else { kits.flat_map(kit => mismatches(kit, page, gene)) }
+}
+
+// Checks each pair at the game's fair, and returns the reasons that were given.
+fn check_fair(game: Game) -> List<Text> {
+  all_picks(game).flat_map(pick => {
+    fair = game.visit().fair
+    var album = copy game.album
+    album[game.at()].parents = Parents {
+      mother: fair.does[pick.doe],
+      father: fair.bucks[pick.buck],
+    }
+
+    at_fault = Gene.all.filter(gene => not model.is_explained(model.pages(album, gene)))
+
+    var trial = copy game
+    expect trial.propose(pick) == at_fault.is_empty()
+    found = game.objections_to(pick)
+    expect found.map(objection => objection.gene) == at_fault
+    for objection in found {
+      expect true_reasons(album, game.at(), objection.gene).has(words.objection(objection))
+    }
+
+    found.map(words.objection)
+  })
+}
+
+fn check_game(level: Level, number: PuzzleNumber, choices: [Choice]) -> List<Text> {
+  var game = Game(level, number), said = List<Text>()
+  for choice in choices[..level.visits] {
+    said.append(check_fair(game))
+    take_and_tend(edit game, choice)
+    game.tuck_in()
+  }
+
+  said
+}
+
+test "a pair is refused for just the genes that the model can't explain, and in true words" (
+  level: Level,
+  number: PuzzleNumber,
+  choices: [Choice; 4],
+) {
+  set_time_limit(2m)
+  _ = check_game(level, number, choices)
+}
+
+test "the model's check meets every kind of reason" {
+  set_time_limit(2m)
+  var said = List<Text>()
+  for number in 1..=20 {
+    said.append(check_game(:mountain, number, [Choice { pair: 0, chore: 0 }; 4]))
+  }
+
+  for words_of_a_kind in [
+    "her mother has to", "her father has to", "his mother has to", "his father has to",
+    "Neither of these two can", "descendants a hidden", "-eared, so", "is pure", too_varied,
+    "founders' son", "founders' granddaughter",
+  ] {
+    expect said.any(sentence => sentence.contains(words_of_a_kind))
+  }
+}
