@@ -56,3 +56,49 @@ test "every chore of a game says what's possible, and the tree and the ledger ke
     }
   }
 }
+
+// The ledger's words for a kit that may have any of these beads.
+fn model_debt(options: [Beads]) -> Text {
+  (top, seconds) = (options[0].top, options.map(beads => beads.second))
+  if seconds == ["y"] { return "{top} from the mother" }
+  if seconds == [top] { return "{top} from both" }
+  if seconds.has(top) { return "{top} from either" }
+  "{top} from one, {model.either(seconds)} from the other"
+}
+
+test "each fair's ledger words every kit's debt as the model does, and warns of an unchecked heir" (
+  level: Level,
+  number: PuzzleNumber,
+  choices: [Choice; 4],
+) {
+  var game = Game(level, number), as_it_was = List<Generation>()
+  for at, choice in choices[..level.visits] {
+    expect accounts(game).map(account => account.gene) == Gene.all[..level.gene_count]
+    for account in accounts(game) {
+      var kits = copy model.pages(game.album, account.gene)[at].kits
+      var unchecked: Text? = none
+      if at > 0 {
+        (family, line) = (model.pages(as_it_was, account.gene), game.album[at - 1].line)
+        var heir = copy family[at - 1].parent(line)
+        if game.visits[at - 1].chores.has(account.gene) {
+          heir.options = model.possible(family, at - 1, line)
+        } else if heir.options.size > 1 {
+          unchecked = heir.name
+        }
+
+        kits.push(heir)
+      }
+
+      lines = account.entries.flat_map(entry => {
+        entry.kits.map(name => "{name}: {words.debt(entry.debt)}")
+      })
+
+      expect lines.sorted() == kits.map(kit => "{kit.name}: {model_debt(kit.options)}").sorted()
+      expect account.unchecked == unchecked
+    }
+
+    take_and_tend(edit game, choice)
+    as_it_was = game.album
+    game.tuck_in()
+  }
+}

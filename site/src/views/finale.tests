@@ -1,5 +1,7 @@
 import test_tabs { BrowserTab, css, open_tab, wait }
 import ../playing { beads, finish_first_puzzle, names, propose }
+import ../rules/genes { Gene, Sex }
+import ../rules/model { Beads }
 
 with test_tabs
 
@@ -79,4 +81,48 @@ test "a ribbon is lost at each fair where a pair was refused" {
   expect tab.texts(css(".score"))
     == ["Right the first time at 1 of 2 fairs. You had 2 pairs refused."]
   expect tab.count(css(".won")) == 1
+}
+
+// The two beads that the tree draws for one gene of an animal, which have to be settled by now.
+fn revealed(tab: BrowserTab, name: Str, gene: Gene) -> Beads {
+  drawn = playing.drawn_pair(tab, name, gene)
+  Beads { top: drawn[0], second: drawn[1] }
+}
+
+// What the album's page says that each kit had from one parent, with a bead for each gene.
+fn gifts_from(tab: BrowserTab, sex: Sex) -> List<List<Text>> {
+  List.filled_by(tab.count(css(".gifts")), kit => {
+    label = tab.attribute(
+      css(".gifts:nth-child({kit + 2}) > :nth-child({Int(sex) + 2})"),
+      "aria-label",
+    ) else panic("a gift has no label")
+    (label.cut_text(": ").1 else panic("it lists no beads")).split_text(", ").map(bead => "{bead}")
+  })
+}
+
+test "on each page of the largest album, the kits' beads in the tree are their parents' gifts" {
+  set_time_limit(2m)
+  tab = open_tab("/")
+  playing.play_through(tab, :mountain, 220)
+  tab.click("Pause")
+  var met = Set<Text>()
+  for page in 0..5 {
+    if page > 0 { tab.click("Later page") }
+    parents = tab.texts(css(".givers span")).map(text => text.replace("from ", ""))
+    kits = tab.texts(css(".gifts b"))
+    (from_mother, from_father) = (gifts_from(tab, :doe), gifts_from(tab, :buck))
+    for place, gene in Gene.all {
+      (mother, father) = (revealed(tab, parents[0], gene), revealed(tab, parents[1], gene))
+      for at, kit in kits {
+        (hers, his, own) =
+          (from_mother[at][place], from_father[at][place], revealed(tab, kit, gene))
+        expect mother.has(hers) and father.has(his)
+        expect [own.top, own.second].sorted() == [hers, his].sorted()
+      }
+    }
+
+    for name in parents + kits { met.add(name) }
+  }
+
+  expect met == Set.of(names(tab, ".tree")) and met.size == 22
 }
