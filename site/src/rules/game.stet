@@ -73,11 +73,13 @@ pub type Game {
 // A saved game is only loaded if it meets the claims above.
 pub Game is Json
 
-// Whether all that the player had seen of `earlier` is still there in `later`.
+// Whether all that the player had seen of `earlier` is still there in `later`. Once a game is
+// finished that includes its genes, so nothing in it may change.
 pub spec fn remembers(later: Game, earlier: Game) -> Bool {
   later.level == earlier.level
     and later.number == earlier.number
     and later.visits.size >= earlier.visits.size
+    and (earlier.stage != :finished or later == earlier)
     and every at, was in earlier.album {
       now = later.album[at]
       now.line == was.line
@@ -90,6 +92,13 @@ pub spec fn remembers(later: Game, earlier: Game) -> Bool {
         and was.refused.is_prefix_of(now.refused)
         and was.chores.is_prefix_of(now.chores)
     }
+}
+
+// So what was seen outlasts any number of moves.
+pub proof fn memory_carries_over(first: Game, second: Game, third: Game) {
+  require remembers(second, first) and remembers(third, second)
+
+  claim remembers(third, first)
 }
 
 pub fn Game.new(level: Level, number: PuzzleNumber) -> Game {
@@ -130,6 +139,15 @@ pub fn Game.propose(edit self, pick: Pick) -> ignorable Bool {
   }
 
   claim if not result { @album == earlier.album and @stage == earlier.stage }
+
+  // A pair from the fair is marked as refused only when it is, and an accepted one costs no ribbon.
+  claim @visits.size == earlier.visits.size
+  claim if result or offered is none { @visits == earlier.visits }
+  claim if not result and offered is not none {
+    every other: Pick {
+      @visit().refused.has(other) == (other == pick or earlier.visit().refused.has(other))
+    }
+  }
 
   // A pair is never refused if any genes at all could explain it.
   claim if not result and offered is some(parents) {
