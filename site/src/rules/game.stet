@@ -194,10 +194,6 @@ pub fn Game.objections_to(self, pick: Pick) -> List<Objection> {
   proposed = with_parents(@album, @at(), parents)
   found = objections(proposed, @at(), @level.genes())
   prove every gene: Gene { @level.genes().has(gene) == @level.uses(gene) }
-  prove every objection in found {
-    @level.uses(objection.gene) and not solver.can_explain(proposed, objection.gene)
-  }
-
   prove found.is_empty() or not solver.can_explain(proposed, found[0].gene)
   found
 }
@@ -281,7 +277,7 @@ pub proof fn every_fair_has_an_answer(game: Game) {
         is some(mother)
       and fair.bucks.first_where(card => fairs.could_be(card, game.pedigree, game.at(), :buck))
         is some(father) {
-    prove explains(game.pedigree, with_parents(game.album, game.at(), Parents { mother, father }))
+    the_stocked_pair_fits(game.album, game.pedigree, game.at(), Parents { mother, father })
   }
 }
 

@@ -1,4 +1,4 @@
-// The lemma that ties a pair's objections, which go gene by gene, to whole pedigrees.
+// The lemmas about the album with a pair from the fair in it.
 part of game
 
 // A card from the fair says nothing of the other genes, so the game's own pedigree explains those.
@@ -27,4 +27,21 @@ proof fn only_the_levels_genes_matter(game: Game, parents: Parents) {
   }
 
   solver.genes_are_independent(proposed)
+}
+
+proof fn the_stocked_pair_fits(
+  album: [Generation],
+  pedigree: Pedigree,
+  at: Size,
+  parents: Parents,
+) {
+  require at < album.size and explains(pedigree, album)
+  require fairs.could_be(parents.mother, pedigree, at, :doe)
+  require fairs.could_be(parents.father, pedigree, at, :buck)
+
+  spec proposed = with_parents(album, at, parents)
+  claim explains(pedigree, proposed)
+
+  prove every gene: Gene { proposed[at].fits(gene, pedigree.at(gene)[at]) }
+  prove every gene: Gene { explains_youngest(pedigree.at(gene), proposed, gene) }
 }

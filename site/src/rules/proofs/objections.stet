@@ -89,29 +89,10 @@ proof fn the_founders_fall_short(
   claim not older[0].can_have(couple.parent(album[at].line))
 
   if older[0].can_have(couple.parent(album[at].line)) {
-    prove every step in 0..older.size { can_stand(older[step], album, gene, at + 1 + step) } by {
-      climbs(couple, older, album, gene, at, step)
-    }
+    prove every step in 0..older.size { can_stand(older[step], album, gene, at + 1 + step) }
 
-    prove can_stand(older[older.size - 1], album, gene, album.size - 1)
     solver.founders_decide(album, gene)
   }
-}
-
-proof fn climbs(
-  couple: Couple,
-  older: [Couple],
-  album: [Generation],
-  gene: Gene,
-  at: Size,
-  step: Size,
-) {
-  require can_stand(couple, album, gene, at) and step < older.size and at + older.size < album.size
-  require explains_youngest(older, album[at + 1..], gene)
-    and older[0].can_have(couple.parent(album[at].line))
-  claim can_stand(older[step], album, gene, at + 1 + step)
-
-  if step > 0 { climbs(couple, older, album, gene, at, step - 1) }
 }
 
 proof fn blame_the_founders(needs: Copies, album: [Generation], gene: Gene, at: Size) {
@@ -122,7 +103,6 @@ proof fn blame_the_founders(needs: Copies, album: [Generation], gene: Gene, at: 
 
   line = album[at].line
   solver.founders_decide(album, gene)
-  prove at + 1 < album.size
   prove every older: List<Couple>, pair: Pair, couple: Couple {
     if older.size == album.size - 1 - at
         and explains_youngest(older, album[at + 1..], gene)
@@ -164,10 +144,7 @@ proof fn the_offers_match_up(parents: Parents, kit: Kit, pairs: [Pair], gene: Ge
     if not can_bear(parents, gene, first) and not can_bear(parents, gene, second) {
       // Then both can give the copy that shows, so either may give the other one.
       prove can_give(parents.mother, gene, top) and can_give(parents.father, gene, top)
-      prove first.from_father != :y
-      prove third.from_father != :y
       swapped = Pair { from_mother: third.from_father, from_father: third.from_mother }
-      prove swapped.stronger() == top and swapped.weaker() == third.weaker()
       prove kit.could_have(gene, swapped)
       prove can_bear(parents, gene, third) or can_bear(parents, gene, swapped)
     }
