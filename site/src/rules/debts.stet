@@ -34,6 +34,11 @@ pub fn Copies.of(pairs: [Pair]) -> Copies {
     result.weaker.has(second) == pairs.any(pair => pair.weaker() == second)
   }
 
+  // No copy is listed twice, which would make a settled bead look open.
+  claim every later in 0..result.weaker.size {
+    every earlier in 0..later { Int(result.weaker[earlier]) < Int(result.weaker[later]) }
+  }
+
   Copies {
     stronger: pairs[0].stronger(),
     weaker: Allele.all.filter(allele => pairs.any(pair => pair.weaker() == allele)),
