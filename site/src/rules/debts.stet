@@ -91,7 +91,13 @@ pub fn Copies.owed(album: [Generation], gene: Gene, at: Size, sex: Sex) -> Copie
     solver.none_is_missed(strand, album, gene, at)
   }
 
-  Copies.of(solver.pairs_of(sex, couples))
+  copies = Copies.of(solver.pairs_of(sex, couples))
+  prove every second in copies.weaker {
+    any couple in couples { couple.parent(sex).weaker() == second }
+  }
+
+  prove every couple in couples { can_stand(couple, album, gene, at) }
+  copies
 }
 
 // What a parent's copies can be, given everyone in the album, up to the founders.

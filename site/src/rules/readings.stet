@@ -91,14 +91,17 @@ pub fn parent(game: Game, at: Size, sex: Sex) -> Subject? {
   }
 
   parents = try game.album[at].parents
+  prove parents.of(sex).is_dealt_for(game.level)
   var subject = Subject.of(parents.of(sex), game.level)
   subject.readings = subject.readings.map(reading => {
     if not was_tended(game, at, reading.gene) { return reading }
     found = Copies.possible(as_tended(game.album, at), reading.gene, at, sex)
+    prove parents.of(sex).clues.at(reading.gene).puts_on_top(found.stronger)
     is_debt = found != reading.copies and not found.is_open()
     Reading { ..reading, copies: found, source: if is_debt { :tending } else { reading.source } }
   })
 
+  prove subject.looks_like(parents.of(sex), game.level)
   if game.household(at) is some(household) { subject.reveal(household.parent(sex)) }
   subject
 }
