@@ -2,7 +2,7 @@ import json
 import test_tabs { BrowserTab, css, open_tab, wait }
 import ./playing { choose, names, propose, tend }
 import ./rules/game { Game }
-import ./rules/walkthrough { all_picks, right_picks }
+import ./rules/walkthrough { all_picks, play_visit, right_picks }
 
 with test_tabs
 
@@ -113,4 +113,22 @@ test "as two tabs take turns, what's saved is the game after their moves, and no
   }
 
   expect turn == 10
+}
+
+// A tab that's frozen, or in the back/forward cache, doesn't hear what another tab saves.
+test "a tab that slept through a visit doesn't propose a pair at a fair that it hasn't shown" {
+  tab = open_tab("/")
+  choose(tab, "Holly")
+  choose(tab, "Bram")
+  var game = Game(:meadow, 161)
+  play_visit(edit game)
+  tab.store(:local, "game", json.encode(game), is_heard: false)
+
+  tab.click("Propose this pair")
+  expect saved_game(tab).visit().refused == []
+  expect tab.is_visible("Visit 2 of 2") and names(tab, ".vacancy") == []
+}
+
+fn saved_game(tab: BrowserTab) -> Game {
+  json.decode<Game>(tab.stored(:local, "game") else panic("nothing was saved"))
 }
