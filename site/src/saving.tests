@@ -1,8 +1,8 @@
 import json
 import test_tabs { BrowserTab, css, open_tab, wait }
-import ./playing { choose, names, propose, tend }
+import ./playing { choose, names, open_saved, propose, tend }
 import ./rules/game { Game }
-import ./rules/walkthrough { all_picks, play_visit, right_picks }
+import ./rules/walkthrough { moments, next_move, play_visit }
 
 with test_tabs
 
@@ -81,21 +81,13 @@ fn look_around(tab: BrowserTab, game: Game) {
   tab.reload()
 }
 
-// Makes the next move in both the tab and the game. Each fair has a wrong pair proposed first.
-fn move_on(tab: BrowserTab, edit game: Game) {
-  visit = copy game.visit()
-  if game.stage == :choosing {
-    right = right_picks(game)
-    pick = all_picks(game).first_where(pick => right.has(pick) != visit.refused.is_empty())
-      else panic("the fair lacks a right pair or a wrong one")
-    propose(tab, visit.fair.does[pick.doe].name, visit.fair.bucks[pick.buck].name)
-    game.propose(pick)
-  } else if visit.chores.size < 2 {
-    tab.click(if visit.chores.is_empty() { "Rub their brows" } else { "Bathe them" })
-    game.tend(if visit.chores.is_empty() { :horns } else { :spots })
-  } else {
-    tab.click(css(".onward"))
-    game.tuck_in()
+// Uses the controls that make the next move of the game that the tab shows.
+fn move_on(tab: BrowserTab, game: Game) {
+  fair = game.visit().fair
+  match next_move(game) {
+    :propose(pick) => propose(tab, fair.does[pick.doe].name, fair.bucks[pick.buck].name)
+    :tend(gene) => tab.click(if gene == :horns { "Rub their brows" } else { "Bathe them" })
+    :tuck_in => tab.click(css(".onward"))
   }
 }
 
@@ -105,7 +97,8 @@ test "as two tabs take turns, what's saved is the game after their moves, and no
   var game = Game(:meadow, 161), turn = 0
   while game.stage != :finished {
     (player, onlooker) = (turn % 2, 1 - turn % 2)
-    move_on(tabs[player], edit game)
+    move_on(tabs[player], game)
+    game.make(next_move(game))
     expect tabs[onlooker].stored(:local, "game") == json.encode(game)
     look_around(tabs[onlooker], game)
     expect tabs[player].stored(:local, "game") == json.encode(game)
@@ -131,4 +124,22 @@ test "a tab that slept through a visit doesn't propose a pair at a fair that it 
 
 fn saved_game(tab: BrowserTab) -> Game {
   json.decode<Game>(tab.stored(:local, "game") else panic("nothing was saved"))
+}
+
+test "whatever a tab has slept through, its next move or new litter only catches it up" {
+  set_time_limit(2m)
+  ours = moments(Game(:meadow, 161))
+  at = each(0..11)
+  (shown, is_starting_over) = (ours[at], each(false, true))
+  if shown.stage == :finished and not is_starting_over { return }
+
+  // Meanwhile the game has gone on by a move or a visit, or another has got just as far.
+  newest = each(ours[(at + 1) % 11], ours[(at + 5) % 11], moments(Game(:moor, 5))[at])
+  tab = open_saved(json.encode(shown))
+  tab.store(:local, "game", json.encode(newest), is_heard: false)
+  if is_starting_over { playing.start(tab, "Mountain", 7) } else { move_on(tab, shown) }
+
+  expect saved_game(tab) == newest
+  expect names(tab, ".tree .place:not(.vacancy)")
+    == names(open_tab("/"), ".tree .place:not(.vacancy)")
 }

@@ -1,6 +1,6 @@
 // Plays games in tests.
 import ./fairs { Pick }
-import ./game { Game }
+import ./game { Game, Move }
 import ./genes { Gene }
 
 pub fn all_picks(game: Game) -> List<Pick> {
@@ -27,4 +27,32 @@ pub fn play_visit(edit game: Game) {
   game.propose(right_picks(game).last() else panic("the fair has no answer"))
   for gene in Gene.all { game.tend(gene) }
   game.tuck_in()
+}
+
+// The next move of a player who proposes one wrong pair at each fair, and then a right one.
+pub fn next_move(game: Game) -> Move {
+  visit = game.visit()
+  if game.stage == :choosing {
+    right = right_picks(game)
+    pick = all_picks(game).first_where(pick => right.has(pick) != visit.refused.is_empty())
+      else panic("the fair lacks a right pair or a wrong one")
+    return :propose(pick)
+  }
+
+  match visit.chores.size {
+    0 => :tend(:horns)
+    1 => :tend(:spots)
+    else => :tuck_in
+  }
+}
+
+// That player's game as it begins, and after each move up to the last.
+pub fn moments(take game: Game) -> List<Game> {
+  var all: List<Game> = [game]
+  while game.stage != :finished {
+    game.make(next_move(game))
+    all.push(game)
+  }
+
+  all
 }
