@@ -64,16 +64,26 @@ pub fn tuck_in() {
 
 // Every move comes through here, as the claims in app.stet insist.
 fn make(move: Move) {
+  seen = copy @current
   @saved.change(game => {
     claim Game.make.calls.size == 1 and Game.new never called
+    claim before Game.make(_, made, shown) { made == move and shown == seen }
 
-    game.make(move)
+    game.make(move, seen)
   })
 }
 
-pub fn start(level: Level, number: PuzzleNumber) {
-  @saved.set(Game(level, number))
-  clear_marks()
+// Like a move, this only catches up a tab that has missed a save. Then it returns false.
+pub fn start(level: Level, number: PuzzleNumber) -> Bool {
+  seen = copy @current
+  is_started = @saved.change(game => {
+    if game != seen { return false }
+    game = Game(level, number)
+    true
+  })
+
+  if is_started { clear_marks() }
+  is_started
 }
 
 fn clear_marks() { (@doe, @buck, @crossed_out) = (none, none, Set()) }

@@ -1,6 +1,6 @@
 import json
 import test_tabs { BrowserTab, css, open_tab, wait }
-import ./playing { choose, names, open_saved, propose, tend }
+import ./playing { choose, names, propose, tend }
 import ./rules/game { Game }
 import ./rules/walkthrough { moments, next_move, play_visit }
 
@@ -98,7 +98,7 @@ test "as two tabs take turns, what's saved is the game after their moves, and no
   while game.stage != :finished {
     (player, onlooker) = (turn % 2, 1 - turn % 2)
     move_on(tabs[player], game)
-    game.make(next_move(game))
+    game.make(next_move(game), copy game)
     expect tabs[onlooker].stored(:local, "game") == json.encode(game)
     look_around(tabs[onlooker], game)
     expect tabs[player].stored(:local, "game") == json.encode(game)
@@ -128,18 +128,23 @@ fn saved_game(tab: BrowserTab) -> Game {
 
 test "whatever a tab has slept through, its next move or new litter only catches it up" {
   set_time_limit(2m)
-  ours = moments(Game(:meadow, 161))
-  at = each(0..11)
-  (shown, is_starting_over) = (ours[at], each(false, true))
-  if shown.stage == :finished and not is_starting_over { return }
+  (ours, another) = (moments(Game(:meadow, 161)), moments(Game(:moor, 5)))
+  is_starting_over = each(false, true)
+  tab = open_tab("/")
+  for at, shown in ours {
+    if shown.stage == :finished and not is_starting_over { continue }
 
-  // Meanwhile the game has gone on by a move or a visit, or another has got just as far.
-  newest = each(ours[(at + 1) % 11], ours[(at + 5) % 11], moments(Game(:moor, 5))[at])
-  tab = open_saved(json.encode(shown))
-  tab.store(:local, "game", json.encode(newest), is_heard: false)
-  if is_starting_over { playing.start(tab, "Mountain", 7) } else { move_on(tab, shown) }
+    // Meanwhile the game has gone on by a move or a visit, or another has got just as far.
+    for newest in [ours[(at + 1) % ours.size], ours[(at + 5) % ours.size], another[at]] {
+      tab.store(:local, "game", json.encode(newest))
+      newest_tree = names(tab, ".place:not(.vacancy)")
+      tab.store(:local, "game", json.encode(shown))
+      tab.store(:local, "game", json.encode(newest), is_heard: false)
 
-  expect saved_game(tab) == newest
-  expect names(tab, ".tree .place:not(.vacancy)")
-    == names(open_tab("/"), ".tree .place:not(.vacancy)")
+      if is_starting_over { playing.start(tab, "Mountain", 7) } else { move_on(tab, shown) }
+      expect saved_game(tab) == newest
+      if is_starting_over { tab.click("Cancel") }
+      expect names(tab, ".place:not(.vacancy)") == newest_tree
+    }
+  }
 }

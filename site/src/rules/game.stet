@@ -121,8 +121,13 @@ pub fn Game.visit(self) -> read Visit { @visits[@at()] }
 // Whether starting over would lose anything.
 pub fn Game.is_under_way(self) -> Bool { @stage == :tending or (@stage == :choosing and @at() > 0) }
 
-// The page changes its game only through this.
-pub fn Game.make(edit self, move: Move) {
+// The page changes its game only through this. `seen` is the game that the player is looking at,
+// which is an older one in a tab that was frozen while another saved.
+pub fn Game.make(edit self, move: Move, seen: Game) {
+  // A move is never made at a fair, or on a pair, that the player hasn't been shown.
+  claim if old self != seen { self == old self }
+
+  if self != seen { return }
   match move {
     :propose(pick) => @propose(pick)
     :tend(gene) => @tend(gene)

@@ -50,7 +50,7 @@ pub fn next_move(game: Game) -> Move {
 pub fn moments(take game: Game) -> List<Game> {
   var all: List<Game> = [game]
   while game.stage != :finished {
-    game.make(next_move(game))
+    game.make(next_move(game), copy game)
     all.push(game)
   }
 

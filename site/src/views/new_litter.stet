@@ -12,8 +12,7 @@ pub view NewLitter(game: Game, on.close) {
   var number: PuzzleNumber? = 1 + Random.below(max_number)
 
   fn start() {
-    play.start(@level, @number else return)
-    on.close()
+    if play.start(@level, @number else return) { on.close() }
   }
 
   <Dialog aria-label="A new litter" on.close={on.close()}>
