@@ -39,6 +39,15 @@ test "a second tab follows the game, and drops a choice from a fair that has gon
   expect second.is_disabled("Bathe them") and not second.is_disabled("Rub their brows")
 }
 
+test "a refusal in another tab leaves this one's crosses and choice alone" {
+  first = open_tab("/")
+  second = open_tab("/")
+  first.click("Cross out Elm")
+  choose(first, "Holly")
+  propose(second, "Ada", "Bram")
+  expect names(first, ".crossed-out") == ["Elm"] and names(first, ".vacancy") == ["Holly"]
+}
+
 test "a saved game whose genes don't explain its album isn't loaded" {
   tab = open_tab("/")
   propose(tab, "Holly", "Bram")
