@@ -48,6 +48,26 @@ test "a refusal in another tab leaves this one's crosses and choice alone" {
   expect names(first, ".crossed-out") == ["Elm"] and names(first, ".vacancy") == ["Holly"]
 }
 
+test "whatever another tab saves, the marks last for just as long as their fair is open" {
+  set_time_limit(2m)
+  ours = moments(Game(:meadow, 161))
+  saves = ours + moments(Game(:moor, 161))
+  tab = open_tab("/")
+  for shown in ours.filter(game => game.stage == :choosing) {
+    (doe, buck) = (shown.visit().fair.does[0].name, shown.visit().fair.bucks[2].name)
+    for newest in saves {
+      tab.store(:local, "game", json.encode(shown))
+      if names(tab, ".vacancy") == [] { choose(tab, doe) }
+      if names(tab, ".crossed-out") == [] { tab.click("Cross out {buck}") }
+
+      tab.store(:local, "game", json.encode(newest))
+      is_open = newest.stage == :choosing and newest.level == :meadow and newest.at() == shown.at()
+      marks: List<Text> = if is_open { [doe, buck] } else { [] }
+      expect names(tab, ".vacancy") + names(tab, ".crossed-out") == marks
+    }
+  }
+}
+
 test "a saved game whose genes don't explain its album isn't loaded" {
   tab = open_tab("/")
   propose(tab, "Holly", "Bram")
