@@ -1,6 +1,6 @@
 // The game that's being played, and what the player has marked at the fair.
 import storage
-import ./rules/fairs { Pick }
+import ./rules/fairs { Fair, Pick }
 import ./rules/game { Game, Move, PuzzleNumber }
 import ./rules/genes { Gene, Sex }
 import ./rules/levels { Level }
@@ -10,7 +10,7 @@ const first_puzzle = 161
 
 // The whole game is saved, and not just its number and moves, so that a later version of the page
 // that deals differently can't change what the player has seen.
-live saved = storage.slot("game", Game(:meadow, first_puzzle), on.outside_change: clear_marks())
+live saved = storage.slot("game", Game(:meadow, first_puzzle), on.outside_change: drop_old_marks())
 
 pub live current = @saved.value
 
@@ -19,6 +19,9 @@ pub var buck: Size? = none
 
 // The names of the animals that the player has crossed out. These are only the player's own notes.
 pub var crossed_out = Set<Text>()
+
+// The fair at which those choices and crosses were made.
+var marked_fair: Fair? = none
 
 pub live pick: Pick? = if @doe is some(doe) and @buck is some(buck) {
   Pick { doe, buck }
@@ -34,12 +37,14 @@ pub fn chosen(sex: Sex) -> Size? {
 
 // Choosing an animal again lets it go.
 pub fn choose(sex: Sex, place: Size) {
+  @marked_fair = @current.visit().fair
   choice: Size? = if chosen(sex) == place { none } else { place }
   if sex == :doe { @doe = choice } else { @buck = choice }
   @crossed_out.swap_remove(@current.visit().fair.pen(sex)[place].name)
 }
 
 pub fn toggle_cross(sex: Sex, place: Size) {
+  @marked_fair = @current.visit().fair
   name = copy @current.visit().fair.pen(sex)[place].name
   if @crossed_out.swap_remove(name) { return }
   if chosen(sex) == place { choose(sex, place) }
@@ -84,6 +89,11 @@ pub fn start(level: Level, number: PuzzleNumber) -> Bool {
 
   if is_started { clear_marks() }
   is_started
+}
+
+// Marks last for as long as their fair is open, whatever another tab does there.
+fn drop_old_marks() {
+  if @current.stage != :choosing or @marked_fair != @current.visit().fair { clear_marks() }
 }
 
 fn clear_marks() { (@doe, @buck, @crossed_out) = (none, none, Set()) }
