@@ -29,6 +29,13 @@ test "a game that's under way gets a warning, and canceling keeps it" {
   expect tab.is_visible("Holly and Bram fit the family")
 }
 
+test "a finished album gets a warning too" {
+  tab = open_tab("/")
+  finish_first_puzzle(tab)
+  tab.click("New litter")
+  expect tab.texts(css("dialog .warning")) == ["This replaces your finished album."]
+}
+
 test "a litter needs a number in range" {
   tab = open_tab("/")
   tab.click("New litter")
