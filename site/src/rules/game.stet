@@ -119,7 +119,14 @@ pub fn Game.at(self) -> Size { @visits.size - 1 }
 pub fn Game.visit(self) -> read Visit { @visits[@at()] }
 
 // Whether starting over would lose anything.
-pub fn Game.is_under_way(self) -> Bool { @stage == :tending or (@stage == :choosing and @at() > 0) }
+pub fn Game.is_under_way(self) -> Bool {
+  // Every game begins with no answer from a fair, and no other move can come before one.
+  claim result == any at, visit in @visits {
+    not visit.refused.is_empty() or @album[at].parents is not none
+  }
+
+  @stage == :tending or (@stage == :choosing and @at() > 0)
+}
 
 // The page changes its game only through this. `seen` is the game that the player is looking at,
 // which is an older one in a tab that was frozen while another saved.
