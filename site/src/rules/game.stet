@@ -119,13 +119,13 @@ pub fn Game.at(self) -> Size { @visits.size - 1 }
 pub fn Game.visit(self) -> read Visit { @visits[@at()] }
 
 // Whether starting over would lose anything.
-pub fn Game.is_under_way(self) -> Bool {
-  // Every game begins with no answer from a fair, and no other move can come before one.
+pub fn Game.has_been_played(self) -> Bool {
+  // No other move can come before a pair has been refused or accepted.
   claim result == any at, visit in @visits {
     not visit.refused.is_empty() or @album[at].parents is not none
   }
 
-  @stage == :tending or (@stage == :choosing and @at() > 0)
+  @album[0].parents is not none or not @visits[0].refused.is_empty()
 }
 
 // The page changes its game only through this. `seen` is the game that the player is looking at,

@@ -44,8 +44,14 @@ pub view NewLitter(game: Game, on.close) {
           "From 1 to {max_number}. A friend who enters the same one meets the same litter."
         </small>
       </label>
-      if game.is_under_way() {
-        <p class="alert warning">"This replaces the game that you're playing."</p>
+      if game.has_been_played() {
+        <p class="alert warning">
+          if game.stage == :finished {
+            "This replaces your finished album."
+          } else {
+            "This replaces the game that you're playing."
+          }
+        </p>
       }
       <footer>
         <button type="button" on.click={on.close()}>"Cancel"</button>

@@ -22,6 +22,11 @@ test "a game that's under way gets a warning, and canceling keeps it" {
   expect not tab.is_visible(warning)
   tab.press("escape")
 
+  propose(tab, "Ada", "Bram")
+  tab.click("New litter")
+  expect tab.is_visible(warning)
+  tab.press("escape")
+
   propose(tab, "Holly", "Bram")
   tab.click("New litter")
   expect tab.is_visible(warning)
