@@ -41,6 +41,14 @@ test "a finished album gets a warning too" {
   expect tab.texts(css("dialog .warning")) == ["This replaces your finished album."]
 }
 
+test "pressing Enter twice on New litter doesn't throw the game away" {
+  tab = open_tab("/")
+  propose(tab, "Holly", "Bram")
+  tab.press_in("New litter", "enter")
+  tab.press("enter")
+  expect tab.texts(css(".puzzle")) == ["Meadow, litter 161"]
+}
+
 test "a litter needs a number in range" {
   tab = open_tab("/")
   tab.click("New litter")
