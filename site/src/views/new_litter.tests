@@ -1,5 +1,7 @@
+import json
 import test_tabs { css, open_tab }
 import ../playing { choose, finish_first_puzzle, names, propose }
+import ../rules/walkthrough { moments }
 
 with test_tabs
 
@@ -47,6 +49,26 @@ test "pressing Enter twice on New litter doesn't throw the game away" {
   tab.press_in("New litter", "enter")
   tab.press("enter")
   expect tab.texts(css(".puzzle")) == ["Meadow, litter 161"]
+}
+
+test "once a game has been played, repeating the key that opens a dialog never changes it" {
+  set_time_limit(2m)
+  key = each("enter", "space")
+  tab = open_tab("/")
+  for game in moments(Game(:meadow, 161))[1..] {
+    tab.store(:local, "game", json.encode(game))
+    for opener in ["New litter", "Field guide", "Meet another litter"] {
+      if opener == "Meet another litter" and game.stage != :finished { continue }
+
+      tab.focus(opener)
+      for _ in 0..3 {
+        tab.press(key)
+        expect tab.stored(:local, "game") == json.encode(game)
+      }
+
+      tab.press("escape")
+    }
+  }
 }
 
 test "a litter needs a number in range" {
