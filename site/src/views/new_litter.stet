@@ -54,7 +54,10 @@ pub view NewLitter(game: Game, on.close) {
         </p>
       }
       <footer>
-        <button type="button" on.click={on.close()}>"Cancel"</button>
+        // In any of the fields, a second press of Enter would replace the game.
+        <button type="button" autofocus={game.has_been_played()} on.click={on.close()}>
+          "Cancel"
+        </button>
         <button class="primary" disabled={@number is none}>"Meet the kits"</button>
       </footer>
     </form>
