@@ -82,3 +82,18 @@ test "the founders are repeated at the fair once they can rule anyone out" {
   expect tab.texts(css(".founders p")) == ["The father has to be the founders' grandson."]
   expect tab.texts(css(".founders b")) == ["Thea", "Bram"]
 }
+
+test "the founders are repeated when their ears can rule out a great-granddaughter" {
+  tab = open_tab("/")
+  tab.resize(390, 800)
+  playing.start(tab, "Mountain", 172)
+  propose(tab, "Rosa", "Ezra")
+  playing.tend(tab)
+  propose(tab, "Sorrel", "Finn")
+  expect tab.texts(css(".objection")) == [
+    "Ears: Sorrel would be the founders' great-granddaughter, and would have to be pure lop. "
+      + "The founders can't hand that down.",
+  ]
+  expect tab.texts(css(".founders p"))
+    == ["The mother has to be the founders' great-granddaughter."]
+}
