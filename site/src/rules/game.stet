@@ -128,6 +128,9 @@ pub fn Game.has_been_played(self) -> Bool {
   @album[0].parents is not none or not @visits[0].refused.is_empty()
 }
 
+// Whether the founders are near enough to rule out an heir at this visit.
+pub fn Game.can_founders_object(self) -> Bool { @level.visits - @at() <= 2 }
+
 // The page changes its game only through this. `seen` is the game that the player is looking at,
 // which is an older one in a tab that was frozen while another saved.
 pub fn Game.make(edit self, move: Move, seen: Game) {

@@ -14,7 +14,7 @@ pub view Fair(game: Game) {
   live accounts = readings.accounts(game)
 
   <Ledger accounts={@accounts}/>
-  if game.level.visits - game.at() <= 2 { <Founders game={game}/> }
+  if game.can_founders_object() { <Founders game={game}/> }
   <section class="fair" aria-label="The fair">
     <div class="awning">
       <h2 id="stage" tabindex="-1">
