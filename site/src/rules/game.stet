@@ -128,8 +128,12 @@ pub fn Game.has_been_played(self) -> Bool {
   @album[0].parents is not none or not @visits[0].refused.is_empty()
 }
 
-// Whether the founders are near enough to rule out an heir at this visit.
-pub fn Game.can_founders_object(self) -> Bool { @level.visits - @at() <= 2 }
+// Whether the founders are near enough to rule out an heir at this visit. They reach a generation
+// further along the X chromosome, since a doe's father has only the one that his mother gave him.
+pub fn Game.can_founders_object(self) -> Bool {
+  reach = if @level.uses(:ears) and @album[@at()].line == :doe { 3 } else { 2 }
+  @level.visits - @at() <= reach
+}
 
 // The page changes its game only through this. `seen` is the game that the player is looking at,
 // which is an older one in a tab that was frozen while another saved.
