@@ -71,6 +71,13 @@ test "a coat that may still be pure keeps its question mark, and lists only what
   expect tab.count(css(".finding.debt")) == 0
 }
 
+test "what a narrowed question mark may hide can be read without a mouse" {
+  tab = paddock_of("Moor", 71, [("Lark", "Tam"), ("Pearl", "Ned"), ("Bryony", "Hugo")])
+  tab.click("Part their wool")
+  expect tab.texts(css(".findings .if-so"))
+    == ["If she is, it's honey.", "If he is, it's honey or snow."]
+}
+
 test "lop-eared founders reach a great-granddaughter along the X" {
   tab = paddock_of("Mountain", 220, [("Quince", "Moss"), ("Nell", "Otto")])
   tab.click("Whistle to them")
