@@ -1,6 +1,12 @@
 // What a chore tells the player, in the paddock, the tree and the next ledger.
+import json
 import test_tabs { BrowserTab, css, open_tab }
 import ../playing { beads, drawn_pair, propose, start, tend }
+import ../rules/game { Game }
+import ../rules/genes { Gene, Sex }
+import ../rules/levels { Level }
+import ../rules/model
+import ../rules/walkthrough { Choice, take_and_tend }
 
 with test_tabs
 
@@ -100,4 +106,32 @@ test "a finding stays as it was when a later pair would settle more, until the a
   propose(tab, "Quince", "Rowan")
   tend(tab)
   expect beads(tab, ".tree", "Rosa")[0] == "Spots: spotted, hiding plain"
+}
+
+// The copies that these words name, apart from the one that shows.
+fn hidden_copies(words: Str, gene: Gene, shown: Str) -> List<Text> {
+  said = words.replace(",", "").replace(".", "").words().list().map(word => "{word}")
+  model.ranking(gene).filter(bead => bead != shown and said.has(bead))
+}
+
+test "the paddock prints each hidden copy that a tended bead's tooltip names, and no other" {
+  set_time_limit(2m)
+  var game = Game(each(Level.all), each(3, 71, 220))
+  tab = open_tab("/")
+  for at in 0..game.level.visits {
+    take_and_tend(edit game, Choice { pair: 0, chore: u8(at + 1) })
+    tab.store(:local, "game", json.encode(game))
+    parents = game.album[at].parents else panic("there is no pair to tend")
+    for row, gene in game.visit().chores {
+      printed = tab.texts(css(".findings p:nth-child({row + 1}) > span"))
+      for place, sex in Sex.all {
+        name = parents.of(sex).name
+        shown = drawn_pair(tab, name, gene)[0]
+        expect hidden_copies(printed[place], gene, shown)
+          == hidden_copies(beads(tab, ".tree", name)[Int(gene)], gene, shown)
+      }
+    }
+
+    game.tuck_in()
+  }
 }
