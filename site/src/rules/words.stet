@@ -121,3 +121,9 @@ pub fn finding(name: Str, known: Copies, is_debt: Bool) -> Text {
   if known.weaker == [known.stronger] { return "{name} has to be pure {first}." }
   "{name} looks {first}, but has to be hiding {any_of(known.weaker)}."
 }
+
+// What an animal could be hiding, when a finding leaves it open whether it is.
+pub fn if_hiding(sex: Sex, known: Copies) -> Text? {
+  if not known.is_open() { return none }
+  "If {if sex == :doe { "she" } else { "he" }} is, it's {any_of(known.weaker[1..])}."
+}

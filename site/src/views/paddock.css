@@ -16,7 +16,7 @@ h2 { margin: 0; font-size: 1.35rem; outline: none }
 
 .findings p { display: grid; grid-template-columns: 4em 1fr; margin: 0; padding: 6px 0; border-top: 1px solid var(--edge); font-size: .92rem }
 .findings b { grid-row: span 2; font-family: var(--font-heading) }
-.finding { color: var(--muted-foreground) }
+.finding, .if-so { color: var(--muted-foreground) }
 .finding.debt { color: #a52a20; font-weight: 600 }
 
 .onward { justify-self: end }

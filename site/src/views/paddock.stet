@@ -63,8 +63,14 @@ view Findings(pair: [Subject], gene: Gene) {
     <b>{gene.label}</b>
     for subject in pair key subject.card.name {
       is_debt = subject.readings[Int(gene)].source == :tending
-      <span class="finding" class.debt={is_debt}>
-        {words.finding(subject.card.name, subject.copies(gene), is_debt)}
+      <span>
+        <span class="finding" class.debt={is_debt}>
+          {words.finding(subject.card.name, subject.copies(gene), is_debt)}
+        </span>
+        if words.if_hiding(subject.card.sex, subject.copies(gene)) is some(sentence) {
+          " "
+          <span class="if-so">{sentence}</span>
+        }
       </span>
     }
   </p>
