@@ -127,3 +127,10 @@ test "a save with a third chore gives way to the first puzzle, and is put aside"
   propose(tab, "Holly", "Bram")
   expect tab.stored(:local, "game.unread") == text
 }
+
+const apology = "Your saved game couldn't be read, so this is the first puzzle."
+
+test "the page says so when it can't read the saved game" with test_tabs {
+  tab = open_saved(edited(second_fair, `"level":"moor"`, `"level":"marsh"`))
+  expect tab.is_visible("Meadow, litter 161") and tab.is_visible(apology)
+}
