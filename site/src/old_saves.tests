@@ -134,3 +134,18 @@ test "the page says so when it can't read the saved game" with test_tabs {
   tab = open_saved(edited(second_fair, `"level":"moor"`, `"level":"marsh"`))
   expect tab.is_visible("Meadow, litter 161") and tab.is_visible(apology)
 }
+
+test "the page owns up to a save that's cut short, and keeps it when play goes on" with test_tabs {
+  set_time_limit(2m)
+  whole = each(refused, tending, second_fair, finished).trim()
+  tab = open_saved(whole)
+  expect not tab.is_visible(apology)
+  for quarter in 1..4 {
+    text = whole.first_bytes(whole.size * quarter / 4)
+    tab.store(:local, "game", text)
+    expect tab.is_visible(apology)
+
+    if quarter == 2 { playing.start(tab, "Meadow", 7) } else { propose(tab, "Holly", "Bram") }
+    expect not tab.is_visible(apology) and tab.stored(:local, "game.unread") == text
+  }
+}
