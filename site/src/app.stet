@@ -33,6 +33,9 @@ view Page() {
         <button on.click={@is_starting_over = true}><Icon name={icons.sprout}/>"New litter"</button>
       </div>
     </header>
+    if play.is_save_unreadable {
+      <p class="alert warning" role="alert">"Your saved game couldn't be read. If you play on from here, it will be put aside."</p>
+    }
     <main>
       <Tree game={game}/>
       <div class="panel" class.leading={game.stage != :choosing}>

@@ -128,7 +128,7 @@ test "a save with a third chore gives way to the first puzzle, and is put aside"
   expect tab.stored(:local, "game.unread") == text
 }
 
-const apology = "Your saved game couldn't be read, so this is the first puzzle."
+const apology = "Your saved game couldn't be read. If you play on from here, it will be put aside."
 
 test "the page says so when it can't read the saved game" with test_tabs {
   tab = open_saved(edited(second_fair, `"level":"moor"`, `"level":"marsh"`))
@@ -144,8 +144,19 @@ test "the page owns up to a save that's cut short, and keeps it when play goes o
     text = whole.first_bytes(whole.size * quarter / 4)
     tab.store(:local, "game", text)
     expect tab.is_visible(apology)
+    tab.reload()
+    expect tab.is_visible(apology)
 
     if quarter == 2 { playing.start(tab, "Meadow", 7) } else { propose(tab, "Holly", "Bram") }
-    expect not tab.is_visible(apology) and tab.stored(:local, "game.unread") == text
+    key = if quarter == 1 { "game.unread" } else { "game.unread.{quarter}" }
+    expect not tab.is_visible(apology) and tab.stored(:local, key) == text
   }
+}
+
+test "a tab that's open when its save is damaged plays on from what it shows" with test_tabs {
+  tab = open_saved(tending)
+  tab.store(:local, "game", tending.first_bytes(100), is_heard: each(true, false))
+  tab.click("Rub their brows")
+  tab.reload()
+  expect tab.is_visible("Meadow, litter 52") and tab.count(css(".finding")) == 4
 }

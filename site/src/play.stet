@@ -13,6 +13,7 @@ const first_puzzle = 161
 live saved = storage.slot("game", Game(:meadow, first_puzzle), on.outside_change: drop_old_marks())
 
 pub live current = @saved.value
+pub live is_save_unreadable = @saved.is_unreadable
 
 pub var doe: Size? = none
 pub var buck: Size? = none
