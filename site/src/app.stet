@@ -1,6 +1,7 @@
 import icons { Icon }
 import widgets/tooltips
 import ./play
+import ./rules/game { Game }
 import ./views/fair { Fair }
 import ./views/finale { Finale }
 import ./views/guide { Guide }
@@ -10,6 +11,11 @@ import ./views/tree { Tree }
 
 // Whatever a handler or a task does, it changes the saved game only by a move, or by a new litter.
 claim never uses Storage.set except [play.make, play.start]
+
+// No move goes round `Game.make`, which checks that the player has seen the game.
+claim never uses Game.propose except [Game.make]
+claim never uses Game.tend except [Game.make]
+claim never uses Game.tuck_in except [Game.make]
 
 // A game is only replaced from the dialog that asks for a new litter.
 claim never uses play.start except [NewLitter]
@@ -34,7 +40,9 @@ view Page() {
       </div>
     </header>
     if play.is_save_unreadable {
-      <p class="alert warning" role="alert">"Your saved game couldn't be read. If you play on from here, it will be put aside."</p>
+      <p class="alert warning" role="alert">
+        "Your saved game couldn't be read. If you play on from here, it will be put aside."
+      </p>
     }
     <main>
       <Tree game={game}/>

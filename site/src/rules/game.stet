@@ -141,6 +141,13 @@ pub fn Game.make(edit self, move: Move, seen: Game) {
   // A move is never made at a fair, or on a pair, that the player hasn't been shown.
   claim if old self != seen { self == old self }
 
+  // Otherwise it's made once, with the player's own pair or gene, and no other move is.
+  claim Game.propose.calls.size == (if old self == seen and move is :propose(_) { 1 } else { 0 })
+  claim Game.tend.calls.size == (if old self == seen and move is :tend(_) { 1 } else { 0 })
+  claim Game.tuck_in.calls.size == (if old self == seen and move == :tuck_in { 1 } else { 0 })
+  claim before Game.propose(_, pick) { move == :propose(pick) }
+  claim before Game.tend(_, gene) { move == :tend(gene) }
+
   if self != seen { return }
   match move {
     :propose(pick) => @propose(pick)
