@@ -40,6 +40,7 @@ pub fn Card.of(name: Str, sex: Sex, genome: PerGene<Pair>, level: Level, papers:
   proved require every gene: Gene { genome.at(gene).suits(gene, sex) }
   claim result.sex == sex and result.is_dealt_for(level)
   claim every gene: Gene { result.clues.at(gene).allows(genome.at(gene)) }
+  claim every gene in papers { not level.uses(gene) or result.clues.at(gene) is :both(_, _) }
 
   clues = per_gene(gene => {
     if level.uses(gene) { Clue.of(gene, genome.at(gene), papers.has(gene)) } else { Clue.unseen }
@@ -61,6 +62,11 @@ pub fn Card.is_dealt_for(self, level: Level) -> Bool {
   Gene.all.all(gene => {
     (@clues.at(gene) != :unseen) == level.uses(gene) and not @pairs(gene).is_empty()
   })
+}
+
+// Whether the card gives both copies of every gene that it shows.
+pub spec fn Card.hides_nothing(self) -> Bool {
+  every gene: Gene { @clues.at(gene) is not :shows(_) }
 }
 
 // Whether the card leaves this second copy open.

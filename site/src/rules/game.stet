@@ -105,6 +105,11 @@ pub fn Game.new(level: Level, number: PuzzleNumber) -> Game {
   claim result.level == level and result.number == number
   claim result.stage == :choosing and result.visits.size == 1
 
+  // The founders' genes are all on their papers, so breeding the pedigree afresh can't change them.
+  claim result.album[level.visits].parents is some(founders)
+    and founders.mother.hides_nothing()
+    and founders.father.hides_nothing()
+
   var rng = random.stream(number, Int(level))
   var pages = litters.blank_album(level, Names(number, level.visits), edit rng)
   pedigree = add_litter(edit pages, 0, level, number, edit rng)

@@ -23,6 +23,9 @@ pub fn blank_album(level: Level, founder_names: Names, edit rng: Rng) -> List<Ge
   }
 
   claim every generation in result { generation.is_dealt_for(level) }
+  claim result[level.visits].parents is some(met)
+    and met.mother.hides_nothing()
+    and met.father.hides_nothing()
 
   founders = Parents {
     mother: founder(:doe, level, founder_names, edit rng),
@@ -40,7 +43,7 @@ pub fn blank_album(level: Level, founder_names: Names, edit rng: Rng) -> List<Ge
 
 // Founders are often pure, so that there are things they can't hand down.
 fn founder(sex: Sex, level: Level, names: Names, edit rng: Rng) -> Card {
-  claim result.is_dealt_for(level)
+  claim result.is_dealt_for(level) and result.hides_nothing()
 
   genome = per_gene(gene => {
     is_pure = rng.chance(0.5)
