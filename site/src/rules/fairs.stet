@@ -24,6 +24,12 @@ pub fn Fair.pen(self, sex: Sex) -> [Card] {
 }
 
 pub fn Fair.parents(self, pick: Pick) -> Parents? {
+  // The claims on a proposal rest on this, so any pair in the pens has to be one that it can name.
+  claim (result is not none) == (pick.doe < @does.size and pick.buck < @bucks.size)
+  claim if result is some(pair) {
+    pair.mother == @does[pick.doe] and pair.father == @bucks[pick.buck]
+  }
+
   Parents { mother: try @does.get(pick.doe), father: try @bucks.get(pick.buck) }
 }
 
