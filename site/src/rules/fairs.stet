@@ -74,7 +74,8 @@ pub fn stock(order: Order, edit rng: Rng) -> Fair {
     fair.bucks.push(decoy(:buck, fair, order, edit rng))
   }
 
-  // The names were dealt at random, so this order gives nothing away.
+  // The names were dealt at random, so this order gives nothing away. But they're the same at each
+  // level with this number, which is an open question in the README.
   Fair {
     does: fair.does.sorted_by(card => card.name),
     bucks: fair.bucks.sorted_by(card => card.name),
