@@ -177,3 +177,18 @@ test "whatever a tab has slept through, its next move or new litter only catches
     }
   }
 }
+
+test "a tab that can't save isn't taken to be behind, and saves it all once it can" {
+  tab = open_tab("/")
+  propose(tab, "Ada", "Bram")
+  tab.set_storage_full(true)
+  propose(tab, "Holly", "Bram")
+  playing.start(tab, "Moor", 5)
+  propose(tab, "Rosa", "Tam")
+  tab.click("Bathe them")
+  expect saved_game(tab).level == :meadow and tab.is_visible("Moor, litter 5")
+
+  tab.set_storage_full(false)
+  tab.click("Rub their brows")
+  expect saved_game(tab).level == :moor and saved_game(tab).visit().chores == [:spots, :horns]
+}
