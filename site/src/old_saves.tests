@@ -2,8 +2,9 @@
 // write them again with a newer one. The names and beads here are those that the old page showed.
 import json
 import test_tabs { css }
-import ./playing { beads, choose, names, open_saved, play_on, propose }
+import ./playing { beads, choose, names, open_saved, play_on, propose, saved_game }
 import ./rules/game { Game }
+import ./rules/walkthrough { everyone }
 
 // This is from d2d1696, the first version that saved.
 const refused: Str = embed "old_saves/meadow_161_refused.json"
@@ -12,6 +13,12 @@ const refused: Str = embed "old_saves/meadow_161_refused.json"
 const tending: Str = embed "old_saves/meadow_52_tending.json"
 const second_fair: Str = embed "old_saves/moor_5_second_fair.json"
 const finished: Str = embed "old_saves/mountain_7_finished.json"
+
+// These are from 40193c0, which gave every level the Meadow's names.
+const mountain_first: Str = embed "old_saves/mountain_172_first_fair.json"
+const mountain_second: Str = embed "old_saves/mountain_172_second_fair.json"
+const mountain_third: Str = embed "old_saves/mountain_172_third_fair.json"
+const mountain_fourth: Str = embed "old_saves/mountain_172_fourth_fair.json"
 
 const moor_tree: List<Text> = [
   "Thea", "Bram", "Rosa", "Tam", "Kip", "Opal", "Alder", "Ada", "Fern", "Perry",
@@ -58,6 +65,18 @@ test "an old save keeps its animals however they were dealt, and can be finished
 
   play_on(tab, json.decode<Game>(text))
   expect tab.is_visible("Page 1 of 4") and names(tab, ".tree")[10..] == moor_tree[2..]
+}
+
+test "an old save plays to the end with nobody renamed, and no name used twice" with test_tabs {
+  set_time_limit(2m)
+  text = each(second_fair, mountain_first, mountain_second, mountain_third, mountain_fourth)
+  (tab, was) = (open_saved(text), json.decode<Game>(text))
+  expect names(tab, ".pen") == (was.visit().fair.does + was.visit().fair.bucks).map(it => it.name)
+
+  play_on(tab, was)
+  met = everyone(saved_game(tab))
+  expect saved_game(tab).stage == :finished and everyone(was).all(card => met.has(card))
+  expect Set.of(met.map(card => card.name)).size == met.size
 }
 
 test "an old finished album reveals the same genes" with test_tabs {

@@ -8,6 +8,7 @@
 //               Gus    plain          hornless           curly
 //
 // Its parents are Holly and Bram, and Holly's are Effie and Colt.
+import json
 import test_tabs { BrowserTab, css }
 import ./rules/game { Game, PuzzleNumber }
 import ./rules/genes { Allele, Gene }
@@ -93,6 +94,10 @@ pub fn open_saved(text: Str) -> BrowserTab {
   tab.store(:local, "game", text)
   tab.reload()
   tab
+}
+
+pub fn saved_game(tab: BrowserTab) -> Game {
+  json.decode<Game>(tab.stored(:local, "game") else panic("nothing was saved"))
 }
 
 // What each of these beads is drawn as. One that's split lists its colors.

@@ -1,6 +1,6 @@
 import json
 import test_tabs { BrowserTab, css, open_tab, wait }
-import ./playing { choose, names, propose, tend }
+import ./playing { choose, names, propose, saved_game, tend }
 import ./rules/game { Game }
 import ./rules/walkthrough { moments, next_move, play_visit }
 
@@ -149,10 +149,6 @@ test "a tab that slept through a visit doesn't propose a pair at a fair that it 
   tab.click("Propose this pair")
   expect saved_game(tab).visit().refused == []
   expect tab.is_visible("Visit 2 of 2") and names(tab, ".vacancy") == []
-}
-
-fn saved_game(tab: BrowserTab) -> Game {
-  json.decode<Game>(tab.stored(:local, "game") else panic("nothing was saved"))
 }
 
 test "whatever a tab has slept through, its next move or new litter only catches it up" {

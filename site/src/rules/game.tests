@@ -1,6 +1,6 @@
 import ./genes { Sex }
 import ./model { Animal, Page, all_beads }
-import ./walkthrough { all_picks, play_visit, right_picks }
+import ./walkthrough { all_picks, everyone, play_visit, right_picks }
 
 test "a game reaches the founders, and objects to just the pairs that it refuses" {
   for level in Level.all {
@@ -24,10 +24,7 @@ test "no two animals share a name" {
   level = each(Level.all)
   var game = Game(level, each(1, 2, 99_999))
   for _ in 0..level.visits { play_visit(edit game) }
-  founders = game.album[level.visits].parents else panic("no founders")
-  cards = game.album.flat_map(generation => generation.litter)
-    + game.visits.flat_map(visit => visit.fair.does + visit.fair.bucks)
-    + [founders.mother, founders.father]
+  cards = everyone(game)
   expect Set.of(cards.map(card => card.name)).size == cards.size
 }
 

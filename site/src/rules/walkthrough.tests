@@ -1,4 +1,5 @@
 // Plays games in tests.
+import ./cards { Card }
 import ./fairs { Pick }
 import ./game { Game, Move }
 import ./genes { Gene }
@@ -10,6 +11,14 @@ pub fn all_picks(game: Game) -> List<Pick> {
 
 pub fn right_picks(game: Game) -> List<Pick> {
   all_picks(game).filter(pick => game.objections_to(pick).is_empty())
+}
+
+// Each animal that has been met, at a fair or in the tree, once.
+pub fn everyone(game: Game) -> List<Card> {
+  founders = game.album[game.level.visits].parents else panic("no founders")
+  game.album.flat_map(generation => generation.litter)
+    + game.visits.flat_map(visit => visit.fair.does + visit.fair.bucks)
+    + [founders.mother, founders.father]
 }
 
 // How one visit is played: which right pair is taken, and which chore comes first.
