@@ -1,7 +1,7 @@
 import ./game { Game }
 import ./genes { Sex }
 import ./levels { Level }
-import ./walkthrough { right_picks }
+import ./walkthrough { play_visit, right_picks }
 
 // The names of the does, or of the bucks, who are in a pair that would be accepted.
 fn right_names(game: Game, sex: Sex) -> List<Text> {
@@ -13,4 +13,58 @@ fn right_names(game: Game, sex: Sex) -> List<Text> {
 test "Holly and Bram, who are right in Meadow 161, aren't right again further up" {
   pairs = Level.all.map(level => Sex.all.flat_map(sex => right_names(Game(level, 161), sex)))
   expect pairs[0] == ["Holly", "Bram"] and pairs[1] != pairs[0] and pairs[2] != pairs[0]
+}
+
+// One pen of a fair, with the names of the animals that are right in it.
+data Pen { names: List<Text>, right: List<Text> }
+
+// The pens of a game's first `fairs` fairs, in the order that they're met.
+fn pens(take game: Game, fairs: Size) -> List<Pen> {
+  var met = List<Pen>()
+  for at in 0..fairs {
+    if at > 0 { play_visit(edit game) }
+    for sex in Sex.all {
+      names = game.visit().fair.pen(sex).map(card => card.name)
+      expect names == names.sorted()
+      met.push(Pen { names, right: right_names(game, sex) })
+    }
+  }
+
+  met
+}
+
+// Looks for the right names of one level in the same pens of another, in litters 1 to `litters`.
+fn expect_no_giveaways(litters: Size, fairs: fn(Level) -> Size) {
+  dealt = Level.all.map(level => {
+    List.filled_by(litters, before => pens(Game(level, before + 1), fairs(level)))
+  })
+
+  for (known, other) in [(0, 1), (0, 2), (1, 2)] {
+    var standing = 0, right_again = 0
+    for pen in 0..dealt[known][0].size {
+      var same = 0
+      for litter in 0..litters {
+        (tips, there) = (dealt[known][litter][pen].right, dealt[other][litter][pen])
+        if tips.any(name => there.right.has(name)) { same += 1 }
+        if there.names.has(tips[0]) { standing += 1 }
+        if there.right.has(tips[0]) { right_again += 1 }
+      }
+
+      // Chance gives about one litter in 40.
+      expect same < litters / 20
+    }
+
+    // A tip that's never right would tell as much as one that always is. Chance is one in four.
+    expect standing * 15 < right_again * 100 < standing * 35
+  }
+}
+
+test "at first fairs, the names that are right at one level tell nothing about another" {
+  set_time_limit(10m)
+  expect_no_giveaways(3000, _ => 1)
+}
+
+test "later fairs are no more alike than first ones" {
+  set_time_limit(5m)
+  expect_no_giveaways(500, level => level.visits)
 }
