@@ -180,7 +180,7 @@ test "a tab that can't save isn't taken to be behind, and saves it all once it c
   tab.set_storage_full(true)
   propose(tab, "Holly", "Bram")
   playing.start(tab, "Moor", 5)
-  propose(tab, "Rosa", "Tam")
+  propose(tab, "Una", "Dill")
   tab.click("Bathe them")
   expect saved_game(tab).level == :meadow and tab.is_visible("Moor, litter 5")
 

@@ -74,8 +74,7 @@ pub fn stock(order: Order, edit rng: Rng) -> Fair {
     fair.bucks.push(decoy(:buck, fair, order, edit rng))
   }
 
-  // The names were dealt at random, so this order gives nothing away. But they're the same at each
-  // level with this number, which is an open question in the README.
+  // The names were dealt at random, so this order gives nothing away.
   Fair {
     does: fair.does.sorted_by(card => card.name),
     bucks: fair.bucks.sorted_by(card => card.name),

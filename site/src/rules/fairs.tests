@@ -2,10 +2,10 @@ import random
 import ./litters
 
 fn first_order(level: Level, number: Int, edit rng: Rng) -> Order {
-  var pages = litters.blank_album(level, Names(number, level.visits), edit rng)
-  birth = litters.give_birth(pages, 0, level, Names(number, 0), edit rng)
+  var pages = litters.blank_album(level, Names(level, number, level.visits), edit rng)
+  birth = litters.give_birth(pages, 0, level, Names(level, number, 0), edit rng)
   pages[0].litter = birth.litter
-  Order { album: pages, at: 0, pedigree: birth.pedigree, level, names: Names(number, 0) }
+  Order { album: pages, at: 0, pedigree: birth.pedigree, level, names: Names(level, number, 0) }
 }
 
 fn right_picks(fair: Fair, order: Order) -> List<Pick> {

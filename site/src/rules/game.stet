@@ -111,10 +111,10 @@ pub fn Game.new(level: Level, number: PuzzleNumber) -> Game {
     and founders.father.hides_nothing()
 
   var rng = random.stream(number, Int(level))
-  var pages = litters.blank_album(level, Names(number, level.visits), edit rng)
-  pedigree = add_litter(edit pages, 0, level, number, edit rng)
-  fair =
-    fairs.stock(Order { album: pages, at: 0, pedigree, level, names: Names(number, 0) }, edit rng)
+  var pages = litters.blank_album(level, Names(level, number, level.visits), edit rng)
+  names = Names(level, number, 0)
+  pedigree = add_litter(edit pages, 0, level, names, edit rng)
+  fair = fairs.stock(Order { album: pages, at: 0, pedigree, level, names }, edit rng)
   Game { level, number, album: pages, visits: [Visit { fair }], stage: :choosing, pedigree }
 }
 
@@ -265,13 +265,14 @@ pub fn Game.tuck_in(edit self) {
   if @stage != :tending or @visit().chores.size < chores_per_visit { return }
   at = @visits.size
   var rng = @rng()
-  @pedigree = add_litter(edit @album, at, @level, @number, edit rng)
+  names = Names(@level, @number, at, taken: @names_met())
+  @pedigree = add_litter(edit @album, at, @level, names, edit rng)
   if at == @level.visits {
     @stage = :finished
     return
   }
 
-  order = Order { album: @album, at, pedigree: @pedigree, level: @level, names: Names(@number, at) }
+  order = Order { album: @album, at, pedigree: @pedigree, level: @level, names }
   @visits.push(Visit { fair: fairs.stock(order, edit rng) })
   @stage = :choosing
 }
@@ -287,10 +288,10 @@ pub fn Game.revealed(self) -> Pedigree? {
 pub fn Game.household(self, at: Size) -> Household? {
   claim (result is none) == (@stage != :finished)
   claim if result is some(household) and @revealed() is some(pedigree) {
-    household == Household.of(@album, pedigree, at)
+    household == Household.of(@album, pedigree, at, @number)
   }
 
-  Household.of(@album, try @revealed(), at)
+  Household.of(@album, try @revealed(), at, @number)
 }
 
 // Nobody is ever stuck: every fair has a pair that genes can explain, and `propose` accepts those.
@@ -317,12 +318,21 @@ fn Game.rng(self) -> random.Rng {
   random.stream(@number, Level.all.size * @visits.size + Int(@level))
 }
 
+// The name of everyone in the tree, and of everyone who has stood at a fair.
+fn Game.names_met(self) -> List<Text> {
+  parents = @album.filter_map(generation => generation.parents)
+  cards = parents.flat_map(pair => [pair.mother, pair.father])
+    + @album.flat_map(generation => generation.litter)
+    + @visits.flat_map(visit => visit.fair.does + visit.fair.bucks)
+  cards.map(card => card.name)
+}
+
 // Puts a litter in generation `at`, and returns the pedigree that bred it.
 fn add_litter(
   edit pages: List<Generation>,
   at: Size,
   level: Level,
-  number: Int,
+  names: Names,
   edit rng: random.Rng,
 ) -> Pedigree {
   proved require at < pages.size
@@ -331,7 +341,7 @@ fn add_litter(
   claim pages
     == (old pages).with_item_at(at, Generation { ..(old pages)[at], litter: pages[at].litter })
 
-  birth = litters.give_birth(pages, at, level, Names(number, at), edit rng)
+  birth = litters.give_birth(pages, at, level, names, edit rng)
   pages[at].litter = birth.litter
   birth.pedigree
 }

@@ -4,6 +4,7 @@ import ./album { Generation, Parents, Pedigree, explains, explains_youngest }
 import ./cards { Card }
 import ./genes { Allele, Couple, Gene, Pair, PerGene, Sex, per_gene }
 import ./lists { pick }
+import ./names { Names }
 
 // An animal's genes never go against its card.
 pub type Life { pub readonly card: Card, pub readonly genome: PerGene<Pair> }
@@ -30,7 +31,7 @@ pub fn Household.parent(self, sex: Sex) -> read Life {
   if sex == :doe { @mother } else { @father }
 }
 
-pub fn Household.of(album: [Generation], pedigree: Pedigree, at: Size) -> Household {
+pub fn Household.of(album: [Generation], pedigree: Pedigree, at: Size, number: Int) -> Household {
   require at < album.size and explains(pedigree, album)
 
   // The parents have the pedigree's own genes, so the heir's come from the household above.
@@ -44,20 +45,27 @@ pub fn Household.of(album: [Generation], pedigree: Pedigree, at: Size) -> Househ
 
   parents = album[at].parents else panic("the album isn't finished")
   couples = per_gene(gene => pedigree.at(gene)[at])
+  litter = album[at].litter
+
+  // A kit's seed comes from the name that its place has on the Meadow, whatever it's called here.
+  // Any other seed would change the genes in albums that people have saved or shared.
+  seeds = Names(:meadow, number, at)
   Household {
     mother: Life { card: parents.mother, genome: per_gene(gene => couples.at(gene).mother) },
     father: Life { card: parents.father, genome: per_gene(gene => couples.at(gene).father) },
-    litter: album[at].litter.map(kit => born_to(couples, kit)),
+    litter: List.filled_by(litter.size, place => {
+      born_to(couples, litter[place], seeds.kit(litter[place].sex, place))
+    }),
   }
 }
 
-// The seed comes from the kit's name, so it has the same genes whenever it's asked about.
-fn born_to(couples: PerGene<Couple>, kit: Card) -> Life {
+// With the same seed, a kit has the same genes whenever it's asked about.
+fn born_to(couples: PerGene<Couple>, kit: Card, seed: Str) -> Life {
   proved require every gene: Gene { kit.could_be_born_to(gene, couples.at(gene)) }
   claim result.card == kit
   claim every gene: Gene { couples.at(gene).can_have(result.genome.at(gene)) }
 
-  var rng = random.new(kit.name.bytes.sum(byte => Int(byte)))
+  var rng = random.new(seed.bytes.sum(byte => Int(byte)))
   Life { card: kit, genome: per_gene(gene => inherit(couples.at(gene), kit, gene, edit rng)) }
 }
 

@@ -12,7 +12,7 @@ test "a trait is followed through the heir to a founder, and stops at a mate" {
   ]
   var rng = random.new(1)
   pedigree = solver.breed(pages, edit rng) else panic("no pedigree")
-  found = trails(pages, pedigree, Household.of(pages, pedigree, 0).litter[0], :horns)
+  found = trails(pages, pedigree, Household.of(pages, pedigree, 0, 1).litter[0], :horns)
   expect found.map(trail => trail.carriers.map(card => card.name)) == [["Ada", "Adam"], ["Bo"]]
   expect found.map(trail => trail.is_from_founder) == [true, false]
 }
@@ -31,7 +31,7 @@ test "the genes that are revealed agree with every bead that was shown on the wa
 
   pedigree = game.revealed() else panic("the game isn't over")
   for (at, sex, subject) in shown {
-    life = Household.of(game.album, pedigree, at).parent(sex)
+    life = Household.of(game.album, pedigree, at, game.number).parent(sex)
     for reading in subject.readings {
       pair = life.genome.at(reading.gene)
       expect reading.copies.stronger == pair.stronger() and reading.copies.weaker.has(pair.weaker())

@@ -72,7 +72,7 @@ pub fn debts_paid(game: Game) -> List<Paid> {
   pedigree = game.revealed() else return []
   var paid = List<Paid>()
   for gene in game.level.genes() {
-    for kit in Household.of(game.album, pedigree, 0).litter {
+    for kit in Household.of(game.album, pedigree, 0, game.number).litter {
       trait_name = look(kit.card, gene)
       if paid.any(earlier => earlier.look == trait_name) { continue }
 

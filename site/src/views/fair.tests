@@ -77,21 +77,21 @@ test "the founders are repeated at the fair once they can rule anyone out" {
   tab.resize(390, 800)
   playing.start(tab, "Moor", 5)
   expect tab.count(css(".founders")) == 0
-  propose(tab, "Rosa", "Tam")
+  propose(tab, "Una", "Dill")
   playing.tend(tab)
   expect tab.texts(css(".founders p")) == ["The father has to be the founders' grandson."]
-  expect tab.texts(css(".founders b")) == ["Thea", "Bram"]
+  expect tab.texts(css(".founders b")) == ["Cicely", "Sage"]
 }
 
 test "the founders are repeated when their ears can rule out a great-granddaughter" {
   tab = open_tab("/")
   tab.resize(390, 800)
   playing.start(tab, "Mountain", 172)
-  propose(tab, "Rosa", "Ezra")
+  propose(tab, "Una", "Bram")
   playing.tend(tab)
-  propose(tab, "Sorrel", "Finn")
+  propose(tab, "Zinnia", "Rowan")
   expect tab.texts(css(".objection")) == [
-    "Ears: Sorrel would be the founders' great-granddaughter, and would have to be pure lop. "
+    "Ears: Zinnia would be the founders' great-granddaughter, and would have to be pure lop. "
       + "The founders can't hand that down.",
   ]
   expect tab.texts(css(".founders p"))

@@ -58,54 +58,54 @@ test "the founders settle a grandson's copy, and the next ledger has it" {
 }
 
 test "a hidden coat is narrowed to just those that it could be" {
-  tab = paddock_of("Moor", 3, [("Kitty", "Ash"), ("Bryony", "Gus")])
+  tab = paddock_of("Moor", 3, [("Bryony", "Colt"), ("Effie", "Ned")])
   tab.click("Part their wool")
   expect tab.texts(css(".finding"))
-    == ["Bryony looks ink, but has to be hiding honey or snow.", "Gus is pure rust, as you knew."]
-  expect drawn_pair(tab, "Bryony", :coat) == ["ink", "honey|snow"]
+    == ["Effie looks ink, but has to be hiding honey or snow.", "Ned is pure rust, as you knew."]
+  expect drawn_pair(tab, "Effie", :coat) == ["ink", "honey|snow"]
 }
 
 test "a coat that may still be pure keeps its question mark, and lists only what it may hide" {
-  tab = paddock_of("Moor", 71, [("Lark", "Tam"), ("Pearl", "Ned"), ("Bryony", "Hugo")])
+  tab = paddock_of("Moor", 71, [("Ada", "Ezra"), ("Tansy", "Dill"), ("Poppy", "Wick")])
   tab.click("Part their wool")
   expect tab.texts(css(".finding"))
-    == ["Bryony isn't certain to be hiding anything.", "Hugo isn't certain to be hiding anything."]
-  expect drawn_pair(tab, "Bryony", :coat) == ["ink", "?"]
-  expect drawn_pair(tab, "Hugo", :coat) == ["rust", "?"]
-  expect beads(tab, ".tree", "Bryony")[3] == "Coat: ink, and may hide honey"
-  expect beads(tab, ".tree", "Hugo")[3] == "Coat: rust, and may hide honey or snow"
+    == ["Poppy isn't certain to be hiding anything.", "Wick isn't certain to be hiding anything."]
+  expect drawn_pair(tab, "Poppy", :coat) == ["ink", "?"]
+  expect drawn_pair(tab, "Wick", :coat) == ["rust", "?"]
+  expect beads(tab, ".tree", "Poppy")[3] == "Coat: ink, and may hide honey"
+  expect beads(tab, ".tree", "Wick")[3] == "Coat: rust, and may hide honey or snow"
   expect tab.count(css(".finding.debt")) == 0
 }
 
 test "what a narrowed question mark may hide can be read without a mouse" {
-  tab = paddock_of("Moor", 71, [("Lark", "Tam"), ("Pearl", "Ned"), ("Bryony", "Hugo")])
+  tab = paddock_of("Moor", 71, [("Ada", "Ezra"), ("Tansy", "Dill"), ("Poppy", "Wick")])
   tab.click("Part their wool")
   expect tab.texts(css(".findings .if-so"))
     == ["If she is, it's honey.", "If he is, it's honey or snow."]
 }
 
 test "lop-eared founders reach a great-granddaughter along the X" {
-  tab = paddock_of("Mountain", 220, [("Quince", "Moss"), ("Nell", "Otto")])
+  tab = paddock_of("Mountain", 220, [("Holly", "Rufus"), ("Agnes", "Yew")])
   tab.click("Whistle to them")
   expect tab.texts(css(".finding"))
-    == ["Nell looks perky, but has to be hiding lop.", "Otto is perky, his only copy, as you knew."]
+    == ["Agnes looks perky, but has to be hiding lop.", "Yew is perky, his only copy, as you knew."]
 }
 
 test "a finding stays as it was when a later pair would settle more, until the album is finished" {
-  tab = paddock_of("Moor", 5, [("Rosa", "Tam")])
+  tab = paddock_of("Moor", 5, [("Una", "Dill")])
   tab.click("Bathe them")
-  expect tab.texts(css(".finding"))[0] == "Rosa isn't certain to be hiding anything."
+  expect tab.texts(css(".finding"))[0] == "Una isn't certain to be hiding anything."
   tab.click("Rub their brows")
   tab.click(css(".onward"))
 
-  propose(tab, "Maud", "Gus")
+  propose(tab, "Tansy", "Ash")
   tend(tab)
-  expect beads(tab, ".tree", "Gus")[0] == "Spots: pure plain"
-  expect beads(tab, ".tree", "Rosa")[0] == "Spots: spotted, and may hide plain"
+  expect beads(tab, ".tree", "Ash")[0] == "Spots: pure plain"
+  expect beads(tab, ".tree", "Una")[0] == "Spots: spotted, and may hide plain"
 
-  propose(tab, "Quince", "Rowan")
+  propose(tab, "Poppy", "Digby")
   tend(tab)
-  expect beads(tab, ".tree", "Rosa")[0] == "Spots: spotted, hiding plain"
+  expect beads(tab, ".tree", "Una")[0] == "Spots: spotted, hiding plain"
 }
 
 // The copies that these words name, apart from the one that shows.

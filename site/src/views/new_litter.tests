@@ -13,7 +13,7 @@ test "a new litter replaces the game, and its marks" {
   tab.click("Cross out Elm")
   playing.start(tab, "Moor", 5)
   expect tab.is_visible("Moor, litter 5") and tab.is_visible("Visit 1 of 3")
-  expect names(tab, ".tree") == ["Thea", "Bram", "Alder", "Ada", "Fern", "Perry"]
+  expect names(tab, ".tree") == ["Cicely", "Sage", "Bram", "Pearl", "Lark", "Cob"]
   playing.start(tab, "Meadow", 161)
   expect names(tab, ".vacancy") == [] and names(tab, ".crossed-out") == []
 }

@@ -56,26 +56,26 @@ test "a pair that fits the kits is still refused if the founders couldn't have h
 test "a gene that wasn't tended keeps its debt, and the ledger warns of it" {
   tab = open_tab("/")
   playing.start(tab, "Moor", 5)
-  propose(tab, "Rosa", "Tam")
+  propose(tab, "Una", "Dill")
   tend(tab)
 
-  // Opal is horned, so hornless Gus hides that, but nobody rubs his brow.
-  propose(tab, "Maud", "Gus")
+  // Nettle is horned, so hornless Ash hides that, but nobody rubs his brow.
+  propose(tab, "Tansy", "Ash")
   tab.click("Bathe them")
   tab.click("Part their wool")
   expect tab.is_disabled("Rub their brows")
   tab.click(css(".onward"))
-  expect beads(tab, ".tree", "Gus")[1] == "Horns: hornless, and may hide horned"
-  expect tab.texts(css(".unchecked")) == ["You didn't check what Gus hides."]
+  expect beads(tab, ".tree", "Ash")[1] == "Horns: hornless, and may hide horned"
+  expect tab.texts(css(".unchecked")) == ["You didn't check what Ash hides."]
   expect tab.count(css("[data-gene=horns] .unchecked")) == 1
 }
 
 test "a gene that was tended gets no warning, even if it's still open" {
   tab = open_tab("/")
   playing.start(tab, "Moor", 5)
-  propose(tab, "Rosa", "Tam")
+  propose(tab, "Una", "Dill")
   tend(tab)
-  expect beads(tab, ".tree", "Rosa")[0] == "Spots: spotted, and may hide plain"
+  expect beads(tab, ".tree", "Una")[0] == "Spots: spotted, and may hide plain"
   expect tab.count(css(".unchecked")) == 0
 }
 

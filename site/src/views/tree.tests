@@ -42,11 +42,11 @@ test "each generation is named for what it is to the first litter" {
 test "the bead that shows is on top, and a debt of either of two coats is drawn as both" {
   tab = open_tab("/")
   playing.start(tab, "Moor", 6)
-  expect drawn_pair(tab, "Thea", :coat) == ["ink", "rust"]
+  expect drawn_pair(tab, "Nettle", :coat) == ["ink", "rust"]
 
-  // Daisy is honey, so each ink parent hides honey or snow.
-  propose(tab, "Juno", "Elm")
-  expect drawn_pair(tab, "Juno", :coat) == ["ink", "?"]
+  // Sorrel is honey, so each ink parent hides honey or snow.
+  propose(tab, "Bryony", "Zeb")
+  expect drawn_pair(tab, "Bryony", :coat) == ["ink", "?"]
   tab.click("Part their wool")
-  expect drawn_pair(tab, "Juno", :coat) == ["ink", "honey|snow"]
+  expect drawn_pair(tab, "Bryony", :coat) == ["ink", "honey|snow"]
 }
