@@ -98,7 +98,7 @@ fn prompt() -> Text {
   if play.doe is not none { return "Now pick a buck from the bottom row." }
   if play.buck is not none { return "Now pick a doe from the top row." }
   "Pick a doe and a buck who can pay every debt. "
-    + "A “?” can be the same as the bead above it, or anything that bead hides."
+    + "At the fair, a “?” can be the same as the bead above it, or anything that bead hides."
 }
 
 fn pair_names(game: Game, pick: Pick) -> Text {

@@ -17,6 +17,14 @@ test "the ledger lists what each kit is owed" {
     == ["Nell, Gwen, Digby", "Gus", "Nell", "Gwen, Digby, Gus", "Nell, Gwen", "Digby, Gus"]
 }
 
+// A tended "?" in the tree can be narrower than this.
+test "the hint says what a question mark can be at the fair" {
+  expect open_tab("/").texts(css(".verdict p")) == [
+    "Pick a doe and a buck who can pay every debt. "
+      + "At the fair, a “?” can be the same as the bead above it, or anything that bead hides.",
+  ]
+}
+
 test "an animal that's picked stands in the tree, until it's swapped or let go" {
   tab = open_tab("/")
   expect names(tab, ".pen") == ["Ada", "Bess", "Holly", "Bram", "Dill", "Elm"]
