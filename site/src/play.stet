@@ -1,4 +1,6 @@
 // The game that's being played, and what the player has marked at the fair.
+import format { Flat }
+import json { Json }
 import storage
 import ./rules/fairs { Fair, Pick }
 import ./rules/game { Game, Move, PuzzleNumber }
@@ -8,11 +10,18 @@ import ./rules/levels { Level }
 // This one starts gently, and has a hidden debt at its second fair.
 const first_puzzle = 161
 
+// With this many to draw from, no two games in one browser will get the same.
+const game_ids = 1_000_000_000_000
+
+// Each litter that's started gets an id, which tells it from an earlier try at the same one. The
+// first puzzle has none, and nor has a game that an earlier version saved.
+data Save is Json { game: Flat<Game>, id: Int? = none }
+
 // The whole game is saved, and not just its number and moves, so that a later version of the page
 // that deals differently can't change what the player has seen.
-live saved = storage.slot("game", Game(:meadow, first_puzzle), on.outside_change: drop_old_marks())
+live saved = storage.slot("game", Save { game: Flat(Game(:meadow, first_puzzle)) }, on.outside_change: drop_old_marks())
 
-pub live current = @saved.value
+pub live current = @saved.value.game.value
 pub live is_save_unreadable = @saved.is_unreadable
 
 pub var doe: Size? = none
@@ -71,20 +80,20 @@ pub fn tuck_in() {
 // Every move comes through here, as the claims in app.stet insist.
 fn make(move: Move) {
   seen = copy @current
-  @saved.change(game => {
+  @saved.change(save => {
     claim Game.make.calls.size == 1 and Game.new never called
     claim before Game.make(_, made, shown) { made == move and shown == seen }
 
-    game.make(move, seen)
+    save.game.value.make(move, seen)
   })
 }
 
 // Like a move, this only catches up a tab that has missed a save. Then it returns false.
 pub fn start(level: Level, number: PuzzleNumber) -> Bool {
-  seen = copy @current
-  is_started = @saved.change(game => {
-    if game != seen { return false }
-    game = Game(level, number)
+  (seen, id) = (copy @current, Random.below(game_ids))
+  is_started = @saved.change(save => {
+    if save.game.value != seen { return false }
+    save = Save { game: Flat(Game(level, number)), id }
     true
   })
 

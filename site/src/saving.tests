@@ -25,6 +25,19 @@ test "a reload keeps the game, at any stage" {
   expect names(tab, ".pen") == ["Effie", "Olive", "Una", "Cob", "Colt", "Jasper"]
 }
 
+test "each start of a litter is saved as another game, which the last version can still read" {
+  tab = open_tab("/")
+  var texts = Set<Text>()
+  for _ in 0..3 {
+    playing.start(tab, "Meadow", 161)
+    expect saved_game(tab) == Game(:meadow, 161)
+    texts.add(tab.stored(:local, "game") else panic("nothing was saved"))
+    tab.reload()
+  }
+
+  expect texts.size == 3
+}
+
 test "a second tab follows the game, and drops a choice from a fair that has gone" {
   first = open_tab("/")
   second = open_tab("/")
