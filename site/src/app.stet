@@ -1,5 +1,6 @@
 import icons { Icon }
 import widgets/tooltips
+import ./notes
 import ./play
 import ./rules/game { Game }
 import ./views/fair { Fair }
@@ -10,7 +11,8 @@ import ./views/paddock { Paddock }
 import ./views/tree { Tree }
 
 // Whatever a handler or a task does, it changes the saved game only by a move, or by a new litter.
-claim never uses Storage.set except [play.make, play.start]
+// Apart from that, it saves only crosses.
+claim never uses Storage.set except [play.make, play.start, notes.set_cross, notes.clear]
 
 // No move goes round `Game.make`, which checks that the player has seen the game.
 claim never uses Game.propose except [Game.make]

@@ -2,6 +2,8 @@
 import format { Flat }
 import json { Json }
 import storage
+import ./notes
+import ./rules/crosses { FairId }
 import ./rules/fairs { Fair, Pick }
 import ./rules/game { Game, Move, PuzzleNumber }
 import ./rules/genes { Gene, Sex }
@@ -19,19 +21,31 @@ data Save is Json { game: Flat<Game>, id: Int? = none }
 
 // The whole game is saved, and not just its number and moves, so that a later version of the page
 // that deals differently can't change what the player has seen.
-live saved = storage.slot("game", Save { game: Flat(Game(:meadow, first_puzzle)) }, on.outside_change: drop_old_marks())
+live saved = storage.slot(
+  "game",
+  Save { game: Flat(Game(:meadow, first_puzzle)) },
+  on.outside_change: catch_up(),
+)
 
 pub live current = @saved.value.game.value
 pub live is_save_unreadable = @saved.is_unreadable
 
+live open_fair: FairId? = if @current.stage == :choosing {
+  FairId {
+    game: @saved.value.id,
+    level: @current.level,
+    number: @current.number,
+    visit: @current.at(),
+  }
+} else {
+  none
+}
+
 pub var doe: Size? = none
 pub var buck: Size? = none
 
-// The names of the animals that the player has crossed out. These are only the player's own notes.
-pub var crossed_out = Set<Text>()
-
-// The fair at which those choices and crosses were made.
-var marked_fair: Fair? = none
+// The fair at which those were chosen.
+var chosen_at: Fair? = none
 
 pub live pick: Pick? = if @doe is some(doe) and @buck is some(buck) {
   Pick { doe, buck }
@@ -45,20 +59,37 @@ pub fn chosen(sex: Sex) -> Size? {
   if sex == :doe { @doe } else { @buck }
 }
 
+pub fn is_crossed_out(sex: Sex, place: Size) -> Bool {
+  @open_fair is some(fair) and notes.crosses.has(fair, name_at(sex, place))
+}
+
 // Choosing an animal again lets it go.
 pub fn choose(sex: Sex, place: Size) {
-  @marked_fair = @current.visit().fair
-  choice: Size? = if chosen(sex) == place { none } else { place }
-  if sex == :doe { @doe = choice } else { @buck = choice }
-  @crossed_out.swap_remove(@current.visit().fair.pen(sex)[place].name)
+  fair = copy @open_fair else return
+  if chosen(sex) == place { return set_chosen(sex, none) }
+  notes.set_cross(fair, name_at(sex, place), false)
+  @chosen_at = @current.visit().fair
+  set_chosen(sex, place)
 }
 
 pub fn toggle_cross(sex: Sex, place: Size) {
-  @marked_fair = @current.visit().fair
-  name = copy @current.visit().fair.pen(sex)[place].name
-  if @crossed_out.swap_remove(name) { return }
-  if chosen(sex) == place { choose(sex, place) }
-  @crossed_out.add(name)
+  // A cross is only a note.
+  claim never uses Storage.set except [notes.set_cross]
+
+  fair = copy @open_fair else return
+  (name, is_crossing) = (name_at(sex, place), not is_crossed_out(sex, place))
+
+  // If this tab has missed a save, its fair may have closed, and the open one has its own crosses.
+  @saved.read_again()
+  if @open_fair != fair { return }
+  notes.set_cross(fair, name, is_crossing)
+  drop_old_choices()
+}
+
+fn name_at(sex: Sex, place: Size) -> Text { @current.visit().fair.pen(sex)[place].name }
+
+fn set_chosen(sex: Sex, choice: Size?) {
+  if sex == :doe { @doe = choice } else { @buck = choice }
 }
 
 pub fn propose() {
@@ -101,9 +132,22 @@ pub fn start(level: Level, number: PuzzleNumber) -> Bool {
   is_started
 }
 
-// Marks last for as long as their fair is open, whatever another tab does there.
-fn drop_old_marks() {
-  if @current.stage != :choosing or @marked_fair != @current.visit().fair { clear_marks() }
+fn catch_up() {
+  notes.read_again()
+  drop_old_choices()
 }
 
-fn clear_marks() { (@doe, @buck, @crossed_out) = (none, none, Set()) }
+// Whatever another tab does, a choice lasts until its fair closes or its animal is crossed out.
+pub fn drop_old_choices() {
+  is_open = @current.stage == :choosing and @chosen_at == @current.visit().fair
+  for sex in Sex.all {
+    place = chosen(sex) else continue
+    if not is_open or is_crossed_out(sex, place) { set_chosen(sex, none) }
+  }
+}
+
+// A closed fair's crosses would otherwise come back if the first puzzle had to stand in for a save.
+fn clear_marks() {
+  (@doe, @buck) = (none, none)
+  notes.clear()
+}

@@ -47,7 +47,7 @@ view Founders(game: Game) {
 
 view Stall(subject: Subject, place: Size) {
   (name, sex) = (subject.card.name, subject.card.sex)
-  is_crossed_out = play.crossed_out.has(name)
+  is_crossed_out = play.is_crossed_out(sex, place)
 
   <div class="stall" class.crossed-out={is_crossed_out}>
     <button
