@@ -1,3 +1,4 @@
+import random { Rng }
 import test_tabs { BrowserTab, css, open_tab }
 import ./playing { choose, names, propose, saved_game, start, tend }
 
@@ -42,12 +43,14 @@ test "tabs share their crosses, and one lets go of an animal that another had ch
   expect crossed(first) == "" and chosen(second) == "Elm"
 }
 
-// Gives `sleeper` what a tab in another browser has saved, as writes that it doesn't hear.
-fn sleep_through(sleeper: BrowserTab, awake: BrowserTab) {
+// Gives a tab what one in another browser has saved, as if they shared their storage.
+fn pass_on(to: BrowserTab, from: BrowserTab, is_heard: Bool) {
   for key in ["game", "crosses"] {
-    sleeper.store(:local, key, awake.stored(:local, key), is_heard: false)
+    to.store(:local, key, from.stored(:local, key), is_heard: is_heard)
   }
 }
+
+fn sleep_through(sleeper: BrowserTab, awake: BrowserTab) { pass_on(sleeper, awake, false) }
 
 fn two_browsers() -> (BrowserTab, BrowserTab) { (open_tab("/"), open_tab("/", browser: "awake")) }
 
@@ -154,4 +157,90 @@ test "a cross doesn't take a tab that can't save back to its last saved game" {
   tend(tab)
   for name in ["Una", "Cob"] { tab.click("Cross out {name}") }
   expect tab.is_visible("Visit 2 of 2") and crossed(tab) == "Una Cob"
+}
+
+type Stall = Int where 0 <= it < 6
+type Mark = cross(Stall) | choose(Stall)
+type Step = mark(Mark) | refuse | go_on | restart | reload
+
+// The rules for crosses in Meadow 161. `closed` counts the fairs that have closed, in any game.
+data Model { visit: Size = 0, closed: Int = 0, crossed: List<Text> = [] }
+
+const pens: List<Text> = ["Ada Bess Holly Bram Dill Elm", "Effie Olive Una Cob Colt Jasper"]
+
+fn Model.name(self, stall: Stall) -> Text { pens[@visit].words().list()[stall] }
+
+fn Model.shown(self) -> Text {
+  pens[@visit].words().list().filter(name => @crossed.has("{name}")).join(" ")
+}
+
+fn Model.set(edit self, name: Str, is_crossed: Bool) {
+  @crossed.retain(other => other != name)
+  if is_crossed { @crossed.push(name) }
+}
+
+// Marks an animal in a tab that shows `seen`. That only counts if its fair is still the open one.
+fn mark(tab: BrowserTab, how: Mark, seen: Model, edit model: Model) {
+  save = tab.stored(:local, "game")
+  (name, is_crossed) = match how {
+    :cross(stall) => (seen.name(stall), not seen.crossed.has(seen.name(stall)))
+    :choose(stall) => (seen.name(stall), false)
+  }
+
+  if how is :cross(_) { tab.click("Cross out {name}") } else { choose(tab, name) }
+  if seen.closed == model.closed { model.set(name, is_crossed) }
+  expect tab.stored(:local, "game") == save
+}
+
+fn take_step(tab: BrowserTab, step: Step, edit model: Model) {
+  match step {
+    :mark(how) => mark(tab, how, copy model, edit model)
+    :refuse => {
+      propose(tab, model.name(0), model.name(3))
+      for stall in [0, 3] { model.set(model.name(stall), false) }
+    }
+    :go_on if model.visit == 0 => {
+      propose(tab, "Holly", "Bram")
+      tend(tab)
+      model = Model { visit: 1, closed: model.closed + 1 }
+    }
+    :go_on | :restart => {
+      start(tab, "Meadow", 161)
+      model = Model { closed: model.closed + 1 }
+    }
+    :reload => tab.reload()
+  }
+
+  expect crossed(tab) == model.shown()
+  expect names(tab, ".vacancy").all(name => not model.crossed.has(name))
+}
+
+fn any_mark(edit rng: Rng) -> Mark {
+  if rng.chance(0.7) { :cross(rng.below(6)) } else { :choose(rng.below(6)) }
+}
+
+fn any_steps(edit rng: Rng) -> List<Step> {
+  others: List<Step> = [:refuse, :go_on, :restart, :reload]
+  List.filled_by(4, _ => {
+    if rng.chance(0.6) { Step.mark(any_mark(edit rng)) } else { others[rng.below(others.size)] }
+  })
+}
+
+// A run takes seconds, so the steps come from a few seeds, and not from the test's parameters.
+test "whatever a tab has heard and missed, the crosses are the model's, and leave the game alone" {
+  set_time_limit(2m)
+  (sleeper, awake) = two_browsers()
+  var model = Model {}, rng = random.new(each(0..20))
+  for step in any_steps(edit rng) {
+    take_step(awake, step, edit model)
+    pass_on(sleeper, awake, true)
+    expect crossed(sleeper) == model.shown()
+  }
+
+  seen = copy model
+  for step in any_steps(edit rng) { take_step(awake, step, edit model) }
+  sleep_through(sleeper, awake)
+  mark(sleeper, any_mark(edit rng), seen, edit model)
+  sleeper.reload()
+  expect crossed(sleeper) == model.shown()
 }
