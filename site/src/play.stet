@@ -75,6 +75,8 @@ pub fn choose(sex: Sex, place: Size) {
 pub fn toggle_cross(sex: Sex, place: Size) {
   // A cross is only a note.
   claim never uses Storage.set except [notes.set_cross]
+  claim never uses make
+  claim never uses start
 
   fair = copy @open_fair else return
   (name, is_crossing) = (name_at(sex, place), not is_crossed_out(sex, place))

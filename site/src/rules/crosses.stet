@@ -19,7 +19,9 @@ pub fn Crosses.new() -> Crosses {
 pub fn Crosses.has(self, fair: FairId, name: Str) -> Bool { @fair == fair and @names.has(name) }
 
 pub fn Crosses.add(edit self, fair: FairId, name: Str) {
-  claim every other: Text { @has(fair, other) == (other == name or (old self).has(fair, other)) }
+  claim every other: Text {
+    @has(fair, other) == (other == name or (old self).has(fair, other))
+  }
 
   // A cross shows only at the fair where it was made.
   claim every elsewhere: FairId, other: Text { elsewhere == fair or not @has(elsewhere, other) }
