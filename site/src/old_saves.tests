@@ -67,6 +67,12 @@ test "an old save keeps its animals however they were dealt, and can be finished
   expect tab.is_visible("Page 1 of 4") and names(tab, ".tree")[10..] == moor_tree[2..]
 }
 
+test "the old save of Moor 5 still accepts Maud and Gus" with test_tabs {
+  tab = open_saved(second_fair)
+  propose(tab, "Maud", "Gus")
+  expect tab.is_visible("Maud and Gus fit the family")
+}
+
 test "an old save plays to the end with nobody renamed, and no name used twice" with test_tabs {
   set_time_limit(2m)
   text = each(second_fair, mountain_first, mountain_second, mountain_third, mountain_fourth)
