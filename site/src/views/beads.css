@@ -39,3 +39,7 @@
 .bead.spotted path { stroke-width: 4.2 }
 .bead:is(.horned, .hornless, .perky, .lop) path { fill: var(--glyph, white); stroke-width: .8 }
 .bead.unknown circle { stroke-dasharray: 2.5 2.6 }
+
+@media (max-width: 520px) {
+  .beads { column-gap: 2px }
+}

@@ -19,8 +19,8 @@
   position: relative;
   z-index: 1;
   align-self: stretch;
-  margin-inline: 7px;
-  padding: 8px 4px;
+  margin-inline: 5px;
+  padding: 8px 7px;
   border: 1px solid var(--edge);
   border-radius: 14px;
   background: var(--card);
@@ -28,7 +28,7 @@
 
 .kit { animation: arrive .8s ease-out }
 .waiting { background: linear-gradient(#dcedf2, #f3f4dc 44%, #cfe3a8 44.5%, var(--card) 62%); border-color: #9bb877 }
-.framed { border-radius: 60px 60px 8px 8px; border: 3px double #b78b35; background: #fbf0d2; padding: 12px 2px 6px }
+.framed { border-radius: 60px 60px 8px 8px; border: 3px double #b78b35; background: #fbf0d2; padding: 12px 6px 7px }
 
 .unmet {
   z-index: 1;
@@ -50,7 +50,7 @@
 
 @keyframes arrive { from { opacity: 0; transform: translateY(-12px) } }
 
-.vacancy { display: grid; place-items: center; min-height: 170px; border: 2px dashed var(--branch); padding: 7px 3px; background: #fbf6e9 }
+.vacancy { display: grid; place-items: center; min-height: 170px; border: 2px dashed var(--branch); padding: 7px 6px; background: #fbf6e9 }
 .vacancy.refused { border-color: var(--red) }
 .vacancy p { margin: 0; padding: 0 6px; text-align: center; font-size: .8rem; line-height: 1.3; color: var(--muted-foreground) }
 .vacancy p b { display: block; font: 2.6rem/1.2 var(--font-heading); color: var(--branch) }
@@ -61,7 +61,7 @@
 .traced { border-color: var(--red); box-shadow: 0 0 0 3px var(--red); background: #fff1e4 }
 
 @media (max-width: 520px) {
-  .place { margin-inline: 2px; padding: 6px 3px }
+  .place { margin-inline: 1px; padding: 6px 5px 7px }
   .vacancy { min-height: 124px }
   .vacancy p { padding: 0; font-size: .72rem }
   .vacancy p b { font-size: 1.8rem }

@@ -50,3 +50,26 @@ test "the bead that shows is on top, and a debt of either of two coats is drawn 
   tab.click("Part their wool")
   expect drawn_pair(tab, "Bryony", :coat) == ["ink", "honey|snow"]
 }
+
+// The founders' frame is the thickest, at 3 pixels, and a ring adds 2 to its bead.
+test "five beads and their rings stand clear of every card's frame" {
+  set_time_limit(2m)
+  tab = open_tab("/")
+  playing.start(tab, "Mountain", 161)
+  propose(tab, "Bryony", "Dill")
+  playing.tend(tab, "Part their wool", "Whistle to them")
+  for name in ["Yarrow", "Linus"] { playing.choose(tab, name) }
+  test_tabs.wait(1s)
+
+  for width in [360, 390, 960, 1280] {
+    tab.resize(width, 800)
+    for (kind, frame) in [(".framed", 3.0), (".vacancy", 2.0), (":not(.framed, .vacancy)", 1.0)] {
+      firsts = tab.bounding_boxes(css(".place{kind} .gene:first-child"))
+      lasts = tab.bounding_boxes(css(".place{kind} .gene:last-child"))
+      for at, card in tab.bounding_boxes(css(".place{kind}")) {
+        expect firsts[at].x - card.x >= frame + 4.5
+        expect card.x + card.width - lasts[at].x - lasts[at].width >= frame + 4.5
+      }
+    }
+  }
+}
