@@ -108,6 +108,7 @@ pub fn tend(gene: Gene) { make(:tend(gene)) }
 pub fn tuck_in() {
   make(:tuck_in)
   Window.focus("stage")
+  if @current.stage == :choosing { Window.scroll_into_view("fair") }
 }
 
 // Every move comes through here, as the claims in app.stet insist.

@@ -15,7 +15,7 @@ pub view Fair(game: Game) {
 
   <Ledger accounts={@accounts}/>
   if game.can_founders_object() { <Founders game={game}/> }
-  <section class="fair" aria-label="The fair">
+  <section id="fair" class="fair" aria-label="The fair">
     <div class="awning">
       <h2 id="stage" tabindex="-1">
         "The traveling fair" <small>"Visit {game.visits.size} of {game.level.visits}"</small>
@@ -71,7 +71,7 @@ view Stall(subject: Subject, place: Size) {
 
 // Where a pair is proposed, and where the player hears why it won't do.
 view Gate(game: Game) {
-  <footer class="gate" class.refused={play.is_refused}>
+  <footer class="gate" class.prompting={play.pick is none} class.refused={play.is_refused}>
     <div class="verdict" role="status">
       if play.pick is not some(pick) {
         <p>{prompt()}</p>

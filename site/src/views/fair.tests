@@ -105,3 +105,31 @@ test "the founders are repeated when their ears can rule out a great-granddaught
   expect tab.texts(css(".founders p"))
     == ["The mother has to be the founders' great-granddaughter."]
 }
+
+test "on a phone, a new fair arrives with the bucks' beads in view, clear of the prompt" {
+  set_time_limit(2m)
+  (tab, height) = (open_tab("/"), each(568, 667, 844))
+  tab.resize(390, height)
+  playing.start(tab, "Mountain", 161)
+  propose(tab, "Bryony", "Dill")
+  playing.tend(tab, "Part their wool", "Whistle to them")
+  test_tabs.wait(1s)
+  gate = tab.bounding_box(css(".gate"))
+  expect gate.y + gate.height <= F64(height) + 1.0
+  for beads in tab.bounding_boxes(css(".pen .beads")) {
+    expect beads.y >= 0.0 and beads.y + beads.height <= gate.y
+  }
+}
+
+test "on a phone, the prompt covers no stall wherever the page is scrolled to" {
+  set_time_limit(2m)
+  tab = open_tab("/")
+  tab.resize(390, 844)
+  tab.focus("Cross out Ada")
+  for _ in 0..4 {
+    gate = tab.bounding_box(css(".gate"))
+    expect not tab.bounding_boxes(css(".stall")).any(stall => stall.overlaps(gate))
+    tab.scroll_by(css(".ledger"), 0.0, -120.0)
+    test_tabs.wait(1s)
+  }
+}
