@@ -4,6 +4,7 @@ import ./album { Generation, Parents, explains_youngest, heir }
 import ./cards { Card }
 import ./debts { Copies }
 import ./genes { Allele, Couple, Gene, Pair, Sex }
+import ./lists { combine }
 import ./solver { can_stand }
 
 part true_reasons
@@ -15,8 +16,8 @@ pub data Kit { card: Card, hides: List<Allele> }
 pub type Reason =
   | cannot_give(kit: Kit, parent: Card, needs: List<Allele>, gives: List<Allele>)
   | neither_has(kit: Kit, needs: List<Allele>)
-  // They could have had each kit, but not all of them.
-  | too_varied
+  // They could have had each kit, but not these together. No fewer kits clash.
+  | too_varied(kits: List<Kit>)
   // The founders, this many generations up, couldn't have an heir with these copies.
   | founders(heir: Card, needs: Copies, distance: Int)
 
@@ -50,7 +51,7 @@ pub fn objections(album: [Generation], at: Size, genes: [Gene]) -> List<Objectio
 pub fn Reason.is_subtle(self) -> Bool {
   match self {
     :cannot_give(kit, _, _, _) | :neither_has(kit, _) => not kit.hides.is_empty()
-    :too_varied | :founders(_, _, _) => true
+    :too_varied(_) | :founders(_, _, _) => true
   }
 }
 
@@ -61,11 +62,15 @@ fn diagnose(album: [Generation], at: Size, gene: Gene) -> Reason {
   generation = album[at]
   parents = generation.parents else panic("there is no pair to object to")
 
-  for (kit, pairs) in kits_to_explain(album, at, gene) {
+  kits = kits_to_explain(album, at, gene)
+  for (kit, pairs) in kits {
     if mismatch(parents, kit, pairs, gene) is some(reason) { return reason }
   }
 
-  if solver.couples(album, gene, at).is_empty() { return :too_varied }
+  if solver.couples(album, gene, at).is_empty() {
+    return :too_varied(smallest_clash(parents, kits.map(item => item.0), gene))
+  }
+
   needs = Copies.owed(album, gene, at, generation.line)
   proof if is_in_view(album, at, gene) { blame_the_founders(needs, album, gene, at) }
   :founders(parents.of(generation.line), needs, album.size - 1 - at)
@@ -107,6 +112,39 @@ fn kits_to_explain(album: [Generation], at: Size, gene: Gene) -> List<(Kit, List
   }
 
   kits
+}
+
+// The fewest of these kits that the parents can't have together.
+fn smallest_clash(parents: Parents, kits: [Kit], gene: Gene) -> List<Kit> {
+  couples = combine(
+    parents.mother.pairs(gene),
+    parents.father.pairs(gene),
+    (mother, father) => Couple { mother, father },
+  )
+
+  for most in 0..=kits.size {
+    if clash(couples, kits, gene, most) is some(found) { return found }
+  }
+
+  panic("the pair can have every kit")
+}
+
+// At most this many of the kits, which none of the couples could have together. The last kit is
+// left out if it can be, so an heir's hidden debt is only brought up when it's needed.
+fn clash(couples: [Couple], kits: [Kit], gene: Gene, most: Size) -> List<Kit>? {
+  if couples.is_empty() { return [] }
+  if most == 0 or kits.is_empty() { return none }
+
+  (earlier, last) = (kits[..kits.size - 1], kits[kits.size - 1])
+  if clash(couples, earlier, gene, most) is some(found) { return found }
+  left = couples.filter(couple => last.could_be_born_to(gene, couple))
+  (try clash(left, earlier, gene, most - 1)) + [last]
+}
+
+fn Kit.could_be_born_to(self, gene: Gene, couple: Couple) -> Bool {
+  couple.square().any(pair => {
+    @card.allows(gene, pair) and (@hides.is_empty() or @hides.has(pair.weaker()))
+  })
 }
 
 // Why these parents couldn't have a kit with any of these pairs, if they couldn't.

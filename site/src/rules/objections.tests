@@ -1,6 +1,8 @@
 import ./samples { buck, doe, family, unmet }
 import ./words
 
+const only_two = "Each parent has only two copies to share out."
+
 fn said(album: [Generation], at: Size = 0) -> List<Text> {
   objections(album, at, Gene.all).map(words.objection)
 }
@@ -39,7 +41,33 @@ test "a hidden debt is named when looks alone would do" {
 test "a litter can be too varied for one pair" {
   kits = [doe("Pip", "ink"), doe("Quill", "rust"), doe("Rue", "honey")]
   album = [family(doe("Ada", "ink"), buck("Bo", "honey"), kits)]
-  expect objections(album, 0, [:coat]) == [Objection { gene: :coat, reason: :too_varied }]
+  expect said(album) == [
+    "Quill is rust, and Rue is honey. This pair could have either kit, but not both. {only_two}",
+  ]
+  expect objections(album, 0, [:coat])[0].reason.is_subtle()
+}
+
+// No litter that's dealt has papers, but a save may.
+test "three kits are named when the pair could have any two" {
+  kits = [
+    doe("Pip", "ink/rust"), doe("Quill", "ink"), doe("Rue", "ink/honey"), doe("Una", "ink/snow"),
+  ]
+  expect said([family(doe("Ada", "ink"), buck("Bo", "ink"), kits)]) == [
+    "Pip is ink, hiding rust, Rue is ink, hiding honey, and Una is ink, hiding snow. "
+      + "This pair could have each kit, but not all of them. {only_two}",
+  ]
+}
+
+test "an heir's hidden debt is only named if the clash needs it" {
+  below = family(doe("Ada", "rust"), buck("Bo", "snow"), [doe("Pip", "snow")])
+  ending = "This pair could have either kit, but not both. {only_two}"
+  expect said([below, family(doe("Cleo", "ink"), buck("Dan", "ink"), [doe("Rue", "honey")])], at: 1)
+    == ["Rue is honey, and Ada is rust. {ending}"]
+
+  ink = family(doe("Ada", "ink"), buck("Bo", "snow"), [doe("Pip", "snow")])
+  above = family(doe("Cleo", "ink"), buck("Dan", "ink/honey"), [doe("Rue", "rust")])
+  expect said([ink, above], at: 1)
+    == ["Rue is rust, and Ada is ink but owes her descendants a hidden snow. {ending}"]
 }
 
 test "the founders are blamed for what they can't hand down" {

@@ -7,11 +7,8 @@ import ./model { Animal, Beads, Page, can_be_born, either }
 import ./walkthrough { Choice, all_picks, take_and_tend }
 import ./words
 
-const too_varied = "They could have any one of these kits, but not all of them. "
-  + "Each parent has only two copies to share out."
-
 // What a refusal may say of a kit, and the beads that it could then have.
-data Told { opening: Text, sex: Sex, options: List<Beads> }
+data Told { opening: Text, sex: Sex, options: List<Beads>, is_debt: Bool = false }
 
 fn their(sex: Sex) -> Str {
   if sex == :doe { "her" } else { "his" }
@@ -45,7 +42,7 @@ fn kits_told(album: [Generation], at: Size, gene: Gene) -> List<Told> {
   if owed != heir.options and owed.all(beads => beads.second != beads.top) {
     hidden = either(owed.map(beads => beads.second))
     opening = "{seen.opening} but owes {their(line)} descendants a hidden {hidden}"
-    told.push(Told { opening, sex: line, options: owed })
+    told.push(Told { opening, sex: line, options: owed, is_debt: true })
   }
 
   told
@@ -100,6 +97,36 @@ fn blame_of_the_founders(pages: [Page], at: Size) -> Text {
     + "and would have to be {needed}. The founders can't hand that down."
 }
 
+fn can_have(page: Page, kits: [Told]) -> Bool {
+  page.mother.options.any(mother => page.father.options.any(father => {
+    kits.all(kit => kit.options.any(beads => can_be_born(beads, mother, father)))
+  }))
+}
+
+// Tries every set of kits, and tells of the smallest that clash. A debt has to be needed.
+fn clashes(kits: [Told], page: Page) -> List<Text> {
+  var sets: List<List<Told>> = [[]]
+  for kit in kits { sets.append(sets.map(set => set + [kit])) }
+  clashing = sets.filter(set => not can_have(page, set))
+  costs = clashing.map(set => 2 * set.size + set.count(kit => kit.is_debt))
+
+  var sentences = List<Text>()
+  for at, set in clashing {
+    if costs[at] != costs.min() { continue }
+    sentence = match set.map(kit => kit.opening) {
+      [first, second] => "{first}, and {second}. This pair could have either kit, but not both."
+      [first, second, third] => {
+        "{first}, {second}, and {third}. This pair could have each kit, but not all of them."
+      }
+      else => panic("{set.size} kits clash")
+    }
+
+    sentences.push("{sentence} Each parent has only two copies to share out.")
+  }
+
+  sentences
+}
+
 // Every sentence that would be a true reason why this gene rules out the parents of page `at`.
 fn true_reasons(album: [Generation], at: Size, gene: Gene) -> List<Text> {
   pages = model.pages(album, gene)
@@ -107,13 +134,8 @@ fn true_reasons(album: [Generation], at: Size, gene: Gene) -> List<Text> {
 
   page = pages[at]
   kits = kits_told(album, at, gene)
-  can_have_each = kits.all(kit => kit.options.any(beads => {
-    page.mother.options.any(
-      mother => page.father.options.any(father => can_be_born(beads, mother, father))
-    )
-  }))
-
-  if can_have_each { [too_varied] } else { kits.flat_map(kit => mismatches(kit, page, gene)) }
+  if kits.all(kit => can_have(page, [kit])) { return clashes(kits, page) }
+  kits.flat_map(kit => mismatches(kit, page, gene))
 }
 
 // Checks each pair at the game's fair, and returns the reasons that were given.
@@ -169,7 +191,7 @@ test "the model's check meets every kind of reason" {
 
   for words_of_a_kind in [
     "her mother has to", "her father has to", "his mother has to", "his father has to",
-    "Neither of these two can", "descendants a hidden", "-eared, so", "is pure", too_varied,
+    "Neither of these two can", "descendants a hidden", "-eared, so", "is pure", "but not both",
     "founders' son", "founders' granddaughter",
   ] {
     expect said.any(sentence => sentence.contains(words_of_a_kind))

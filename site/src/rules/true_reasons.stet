@@ -12,7 +12,7 @@ pub spec fn Objection.is_true_of(self, album: [Generation], at: Size) -> Bool {
     :cannot_give(kit, _, _, _) | :neither_has(kit, _) => {
       kit.is_of(album, at, @gene) and @reason.is_a_mismatch(parents, kit, @gene)
     }
-    :too_varied => is_too_varied(parents, album, at, @gene)
+    :too_varied(_) => is_too_varied(parents, album, at, @gene)
     :founders(card, needs, distance) => {
       card == parents.of(album[at].line)
         and distance == album.size - 1 - at

@@ -62,8 +62,10 @@ pub fn objection(found: Objection) -> Text {
     :neither_has(kit, needs) => {
       "{about(kit, gene)}, so one parent has to pass on {any_of(needs)}. Neither of these two can."
     }
-    :too_varied => {
-      "They could have any one of these kits, but not all of them. "
+    :too_varied(kits) => {
+      told = kits.map(kit => about(kit, gene))
+      limit = if kits.size == 2 { "either kit, but not both" } else { "each kit, but not all of them" }
+      "{told[..told.size - 1].join(", ")}, and {told[told.size - 1]}. This pair could have {limit}. "
         + "Each parent has only two copies to share out."
     }
     :founders(heir, needs, distance) => {

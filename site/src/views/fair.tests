@@ -133,3 +133,23 @@ test "on a phone, the prompt covers no stall wherever the page is scrolled to" {
     test_tabs.wait(1s)
   }
 }
+
+const not_both =
+  "This pair could have either kit, but not both. Each parent has only two copies to share out."
+
+test "a litter that's too varied is narrowed to the two kits that clash" {
+  tab = open_tab("/")
+  playing.start(tab, "Mountain", 3)
+  propose(tab, "Dot", "Basil")
+  expect tab.texts(css(".objection")) == ["Coat: Quill is honey, and Yarrow is snow. {not_both}"]
+}
+
+test "a clash that needs the heir's hidden debt says what that is" {
+  tab = open_tab("/")
+  playing.start(tab, "Moor", 54)
+  propose(tab, "Edie", "Tam")
+  playing.tend(tab)
+  propose(tab, "Dot", "Monty")
+  expect tab.texts(css(".objection"))
+    == ["Coat: Cob is honey, and Tam is ink but owes his descendants a hidden snow. {not_both}"]
+}
