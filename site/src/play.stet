@@ -59,6 +59,16 @@ pub fn chosen(sex: Sex) -> Size? {
   if sex == :doe { @doe } else { @buck }
 }
 
+// The name of the animal that's chosen in the other pen, if this one has been refused with it.
+pub fn refused_with(sex: Sex, place: Size) -> Text? {
+  (other, pair) = match sex {
+    :doe => (Sex.buck, Pick { doe: place, buck: try @buck })
+    :buck => (Sex.doe, Pick { doe: try @doe, buck: place })
+  }
+
+  if @current.visit().refused.has(pair) { name_at(other, try chosen(other)) } else { none }
+}
+
 pub fn is_crossed_out(sex: Sex, place: Size) -> Bool {
   @open_fair is some(fair) and notes.crosses.has(fair, name_at(sex, place))
 }

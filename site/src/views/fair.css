@@ -29,6 +29,7 @@ h2 small { margin-left: 10px; font: .82rem var(--font-sans); color: var(--muted-
 .stall { position: relative }
 
 .animal {
+  position: relative;
   display: block;
   width: 100%;
   padding: 6px 2px 8px;
@@ -41,7 +42,10 @@ h2 small { margin-left: 10px; font: .82rem var(--font-sans); color: var(--muted-
 
 .animal:hover { translate: 0 -2px; box-shadow: 0 4px 8px #5b3b1833 }
 .animal[aria-pressed=true] { border-color: #2f7a4d; background: #eff8e2; box-shadow: 0 0 0 2px #2f7a4d }
+.refused .animal[aria-pressed=true] { border-color: var(--red); border-style: dashed; background: #fdeae3; box-shadow: none }
 .crossed-out .animal { opacity: .42; filter: grayscale(.8) }
+
+.refusal { position: absolute; top: -9px; left: 2px; padding: 1px 5px; border-radius: 7px; background: #a52a20; color: white; font-size: .7rem; font-weight: 600; line-height: 1.2; text-align: left; white-space: nowrap }
 
 .cross { position: absolute; top: 2px; right: 2px; display: grid; place-items: center; width: 26px; height: 26px; padding: 0; border-radius: 50%; color: #94805f; cursor: pointer }
 .cross:hover, .cross[aria-pressed=true] { background: #5a3d28; color: white }
@@ -80,6 +84,7 @@ h2 small { margin-left: 10px; font: .82rem var(--font-sans); color: var(--muted-
 @media (max-width: 520px) {
   .pen { gap: 4px; padding: 0 5px 6px }
   .animal { padding: 14px 1px 6px }
+  .refusal { top: -5px; left: -2px; max-width: calc(100% - 18px); padding: 1px 3px; font-size: .62rem; line-height: 1.1; white-space: normal }
   .cross { top: 0; right: 0 }
   .gate { flex-direction: column; align-items: stretch }
   .verdict { font-size: .82rem }

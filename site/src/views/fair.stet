@@ -48,14 +48,16 @@ view Founders(game: Game) {
 view Stall(subject: Subject, place: Size) {
   (name, sex) = (subject.card.name, subject.card.sex)
   is_crossed_out = play.is_crossed_out(sex, place)
+  partner = play.refused_with(sex, place)
 
-  <div class="stall" class.crossed-out={is_crossed_out}>
+  <div class="stall" class.crossed-out={is_crossed_out} class.refused={partner is not none}>
     <button
       class="plain animal"
       aria-pressed={play.chosen(sex) == place}
       on.click={play.choose(sex, place)}
     >
       <Portrait subject={subject} age={:old}/>
+      if partner is some(other) { <span class="refusal">"Refused with {other}"</span> }
     </button>
     <button
       class="plain cross"

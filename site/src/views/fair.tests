@@ -53,6 +53,37 @@ test "a wrong pair is refused with every reason, and is remembered" {
   expect tab.texts(css(".objection")) == reasons and tab.is_disabled("Propose this pair")
 }
 
+// Each stall that's shown as refused, and what it says.
+fn refusals(tab: test_tabs.BrowserTab) -> List<Text> {
+  said = tab.texts(css(".stall .refusal"))
+  expect said.size == tab.count(css(".stall.refused"))
+  List.filled_by(said.size, at => "{names(tab, ".stall.refused")[at]}: {said[at]}")
+}
+
+test "a refused pair's stalls look refused, and the other pen shows who has been tried" {
+  tab = open_tab("/")
+  propose(tab, "Ada", "Bram")
+  expect refusals(tab) == ["Ada: Refused with Bram", "Bram: Refused with Ada"]
+  propose(tab, "Bess", "Elm")
+  expect refusals(tab) == ["Bess: Refused with Elm", "Elm: Refused with Bess"]
+
+  tab.reload()
+  expect refusals(tab) == []
+  choose(tab, "Ada")
+  expect refusals(tab) == ["Bram: Refused with Ada"]
+  for name in ["Ada", "Elm"] { choose(tab, name) }
+  expect refusals(tab) == ["Bess: Refused with Elm"]
+
+  // Neither of the chosen two is marked, since they haven't been tried together.
+  choose(tab, "Ada")
+  expect refusals(tab) == ["Bess: Refused with Elm", "Bram: Refused with Ada"]
+
+  propose(tab, "Holly", "Bram")
+  playing.tend(tab)
+  choose(tab, "Effie")
+  expect refusals(tab) == []
+}
+
 test "crossing an animal out lets it go, and picking it takes the cross away" {
   tab = open_tab("/")
   choose(tab, "Ada")
