@@ -77,8 +77,8 @@ h2 small { margin-left: 10px; font: .82rem var(--font-sans); color: var(--muted-
 @media (max-width: 940px) {
   .founders { display: grid }
 
-  /* Until there's a pair to propose, the gate has nothing that's worth covering a stall for. */
-  .gate.prompting { position: static }
+  /* Here the gate is tall enough to hide the bucks' beads, if it stuck to the window. */
+  .gate { position: static }
 }
 
 @media (max-width: 520px) {

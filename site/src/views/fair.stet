@@ -73,7 +73,7 @@ view Stall(subject: Subject, place: Size) {
 
 // Where a pair is proposed, and where the player hears why it won't do.
 view Gate(game: Game) {
-  <footer class="gate" class.prompting={play.pick is none} class.refused={play.is_refused}>
+  <footer class="gate" class.refused={play.is_refused}>
     <div class="verdict" role="status">
       if play.pick is not some(pick) {
         <p>{prompt()}</p>

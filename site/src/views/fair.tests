@@ -152,10 +152,11 @@ test "on a phone, a new fair arrives with the bucks' beads in view, clear of the
   }
 }
 
-test "on a phone, the prompt covers no stall wherever the page is scrolled to" {
+test "on a phone, the gate covers no stall wherever the page is scrolled to" {
   set_time_limit(2m)
   tab = open_tab("/")
   tab.resize(390, 844)
+  if each(false, true) { propose(tab, "Bess", "Elm") }
   tab.focus("Cross out Ada")
   for _ in 0..4 {
     gate = tab.bounding_box(css(".gate"))
