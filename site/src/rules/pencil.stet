@@ -1,0 +1,64 @@
+// Which beads can be penciled, and with what. It goes by what the player has been shown.
+import ./cards { Card }
+import ./debts { Copies }
+import ./game { Game }
+import ./genes { Allele, Gene }
+import ./readings { Reading, Subject }
+
+// One gene's two beads, with what can be penciled into the second, and what has been.
+pub type Column {
+  pub readonly reading: Reading,
+  pub readonly offer: List<Allele>,
+  pub readonly mark: Allele?,
+}
+  // Whatever has been saved, a mark that shows is one that its bead could hold.
+  claim @mark is not some(allele) or (@offer.has(allele) and @reading.copies.weaker.has(allele))
+
+// `noted` is the last copy that was penciled here. A chore rubs it out by taking it off the offer.
+pub fn Column.of(game: Game, card: Card, reading: Reading, noted: Allele?) -> Column {
+  claim result.reading == reading
+  claim if takes_pencil(game, card) and reading.copies.weaker.size > 1 {
+    result.offer == reading.copies.weaker
+  } else {
+    result.offer.is_empty()
+  }
+
+  claim result.mark
+    == (if noted is some(allele) and result.offer.has(allele) { noted } else { none })
+
+  is_open = takes_pencil(game, card) and reading.copies.weaker.size > 1
+  offer: List<Allele> = if is_open { reading.copies.weaker } else { [] }
+  mark = if noted is some(allele) and offer.has(allele) { noted } else { none }
+  Column { reading, offer, mark }
+}
+
+// The two beads as the player takes them to be.
+pub fn Column.guessed(self) -> Copies {
+  if @mark is some(allele) {
+    Copies { ..@reading.copies, weaker: [allele] }
+  } else {
+    @reading.copies
+  }
+}
+
+// Whether the animal is in the pens or is a parent in the tree, in a game that's still going.
+fn takes_pencil(game: Game, card: Card) -> Bool {
+  is_in_pens = game.stage == :choosing and game.visit().fair.pen(card.sex).has(card)
+  is_in_pens or (game.stage != :finished and generation_of(game, card) is not none)
+}
+
+fn generation_of(game: Game, card: Card) -> Size? {
+  game.album.find_where(page => page.parents is some(parents) and parents.of(card.sex) == card)
+}
+
+// What this animal's bead offers now, for a tab that drew it some moves ago.
+pub fn offer(game: Game, card: Card, gene: Gene) -> List<Allele> {
+  require game.level.uses(gene)
+
+  subject = match generation_of(game, card) {
+    some(at) => readings.parent(game, at, card.sex) else panic("the parent has gone")
+    none => Subject.of(card, game.level)
+  }
+
+  Column.of(game, card, subject.readings[Int(gene)], none).offer
+}
