@@ -11,8 +11,14 @@ import ./views/paddock { Paddock }
 import ./views/tree { Tree }
 
 // Whatever a handler or a task does, it changes the saved game only by a move, or by a new litter.
-// Apart from that, it saves only crosses.
-claim never uses Storage.set except [play.make, play.start, notes.set_cross, notes.clear]
+// Apart from that, it saves only crosses and pencil marks.
+claim never uses Storage.set except [
+  play.make,
+  play.start,
+  notes.set_cross,
+  notes.clear,
+  notes.set_mark,
+]
 
 // No move goes round `Game.make`, which checks that the player has seen the game.
 claim never uses Game.propose except [Game.make]

@@ -1,8 +1,11 @@
-// Keeps the player's crosses. They're saved apart from the game, which is out of this file's reach,
-// so that no cross can put another tab behind, and damaged ones can't spoil a save.
+// Keeps the player's crosses and pencil marks. They're saved apart from the game, which is out of
+// this file's reach, so that no note can put another tab behind, and damaged ones can't spoil a
+// save.
 import storage
 import ./play
 import ./rules/crosses { Crosses, FairId }
+import ./rules/genes { Allele, Gene }
+import ./rules/marks { GameId, Marks }
 
 live saved = storage.slot(
   "crosses",
@@ -11,7 +14,10 @@ live saved = storage.slot(
   on.outside_change: play.drop_old_choices(),
 )
 
+live saved_marks = storage.slot("marks", Marks(), shows_notice: false)
+
 pub live crosses = @saved.value
+pub live penciled = @saved_marks.value
 
 pub fn set_cross(fair: FairId, name: Text, is_crossed: Bool) {
   @saved.change(all => if is_crossed { all.add(fair, name) } else { all.remove(fair, name) })
@@ -19,4 +25,15 @@ pub fn set_cross(fair: FairId, name: Text, is_crossed: Bool) {
 
 pub fn clear() { @saved.set(Crosses()) }
 
-pub fn read_again() { @saved.read_again() }
+pub fn set_mark(game: GameId, name: Text, gene: Gene, allele: Allele?) {
+  @saved_marks.change(all => all.set(game, name, gene, allele))
+}
+
+pub fn begin_play(unplayed: GameId) { @saved_marks.change(all => all.begin_play(unplayed)) }
+
+pub fn rub_out_all() { @saved_marks.set(Marks()) }
+
+pub fn read_again() {
+  @saved.read_again()
+  @saved_marks.read_again()
+}

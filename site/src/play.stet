@@ -1,13 +1,17 @@
-// The game that's being played, and what the player has marked at the fair.
+// The game that's being played, and what the player has chosen and noted in it.
 import format { Flat }
 import json { Json }
 import storage
 import ./notes
+import ./rules/cards { Card }
 import ./rules/crosses { FairId }
 import ./rules/fairs { Fair, Pick }
 import ./rules/game { Game, Move, PuzzleNumber }
-import ./rules/genes { Gene, Sex }
+import ./rules/genes { Allele, Gene, Sex }
 import ./rules/levels { Level }
+import ./rules/marks { GameId }
+import ./rules/pencil { Column }
+import ./rules/readings { Reading }
 
 // This one starts gently, and has a hidden debt at its second fair.
 const first_puzzle = 161
@@ -29,6 +33,13 @@ live saved = storage.slot(
 
 pub live current = @saved.value.game.value
 pub live is_save_unreadable = @saved.is_unreadable
+
+live game_id = GameId {
+  id: @saved.value.id,
+  level: @current.level,
+  number: @current.number,
+  is_played: @current.has_been_played(),
+}
 
 live open_fair: FairId? = if @current.stage == :choosing {
   FairId {
@@ -98,6 +109,27 @@ pub fn toggle_cross(sex: Sex, place: Size) {
   drop_old_choices()
 }
 
+pub fn column(card: Card, reading: Reading) -> Column {
+  Column.of(@current, card, reading, notes.penciled.get(@game_id, card.name, reading.gene))
+}
+
+// Pencils a copy into a bead, or with none, rubs its mark out.
+pub fn pencil_in(card: Card, gene: Gene, guess: Allele?) {
+  // A mark is only a note.
+  claim never uses Storage.set except [notes.set_mark]
+  claim never uses make
+  claim never uses start
+
+  // If this tab has missed a save, the game may be another, or the bead may have been settled.
+  shown = copy @game_id
+  @saved.read_again()
+  if not @game_id.follows(shown) { return }
+
+  offer = pencil.offer(@current, card, gene)
+  is_on_offer = if guess is some(allele) { offer.has(allele) } else { not offer.is_empty() }
+  if is_on_offer { notes.set_mark(@game_id, card.name, gene, guess) }
+}
+
 fn name_at(sex: Sex, place: Size) -> Text { @current.visit().fair.pen(sex)[place].name }
 
 fn set_chosen(sex: Sex, choice: Size?) {
@@ -108,7 +140,7 @@ pub fn propose() {
   pair = @pick else return
   make(:propose(pair))
   if @current.stage == :tending {
-    clear_marks()
+    clear_fair()
     Window.focus("stage")
   }
 }
@@ -124,12 +156,16 @@ pub fn tuck_in() {
 // Every move comes through here, as the claims in app.stet insist.
 fn make(move: Move) {
   seen = copy @current
-  @saved.change(save => {
+  is_first = @saved.change(save => {
     claim Game.make.calls.size == 1 and Game.new never called
     claim before Game.make(_, made, shown) { made == move and shown == seen }
 
+    was_played = save.game.value.has_been_played()
     save.game.value.make(move, seen)
+    not was_played and save.game.value.has_been_played()
   })
+
+  if is_first { notes.begin_play(GameId { ..@game_id, is_played: false }) }
 }
 
 // Like a move, this only catches up a tab that has missed a save. Then it returns false.
@@ -141,7 +177,11 @@ pub fn start(level: Level, number: PuzzleNumber) -> Bool {
     true
   })
 
-  if is_started { clear_marks() }
+  if is_started {
+    clear_fair()
+    notes.rub_out_all()
+  }
+
   is_started
 }
 
@@ -160,7 +200,7 @@ pub fn drop_old_choices() {
 }
 
 // A closed fair's crosses would otherwise come back if the first puzzle had to stand in for a save.
-fn clear_marks() {
+fn clear_fair() {
   (@doe, @buck) = (none, none)
   notes.clear()
 }

@@ -44,6 +44,38 @@ pub fn drawing(tab: BrowserTab, within: Str, name: Str) -> Text {
 
 pub fn choose(tab: BrowserTab, name: Str) { tab.click(css(".pen [data-name={name}]")) }
 
+// Pencils a copy into an animal's bead, or with "Rub out", rubs its mark out.
+pub fn pencil(tab: BrowserTab, name: Str, gene: Gene, choice: Str, within: Str = ".pen") {
+  tab.click(css("{within} [aria-label=\"Pencil {name}'s {gene.name}\"]"))
+  tab.click(css("[role=menu] button", text: choice))
+}
+
+// What a bead's menu has, which is nothing if it can't be penciled.
+pub fn offer(tab: BrowserTab, name: Str, gene: Gene, within: Str = ".pen") -> List<Text> {
+  button = css("{within} [aria-label=\"Pencil {name}'s {gene.name}\"]")
+  if tab.count(button) == 0 { return [] }
+  tab.click(button)
+  choices = tab.texts(css("[role=menu] button"))
+  tab.press("escape")
+  choices
+}
+
+// Every mark that's drawn, as in "Holly plain", checked against its bead's words.
+pub fn marks(tab: BrowserTab, within: Str) -> List<Text> {
+  var found = List<Text>()
+  for name in names(tab, "{within} .portrait:has(.penciled)") {
+    for at, said in beads(tab, within, name) {
+      (_, some(mark)) = said.cut_text("; penciled ") else continue
+      bead = "{within} [data-name={name}] .gene:nth-child({at + 1}) .penciled"
+      expect drawn_beads(tab, [bead]) == ["{mark}"]
+      found.push("{name} {mark}")
+    }
+  }
+
+  expect tab.count(css("{within} .penciled")) == found.size
+  found
+}
+
 pub fn propose(tab: BrowserTab, doe: Str, buck: Str) {
   for name in [doe, buck] {
     if not names(tab, ".vacancy").has(name) { choose(tab, name) }

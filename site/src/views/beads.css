@@ -1,11 +1,20 @@
 /* The beads shrink to fit a narrow card. */
 .beads { display: flex; justify-content: center; gap: 3px; width: 100%; --bead: 100% }
-.gene { display: grid; flex: 0 1 21px; gap: 3px; min-width: 0 }
+.gene { position: relative; display: grid; align-content: start; flex: 0 1 21px; gap: 3px; min-width: 0 }
 .second { display: block; border-radius: 50% }
 
 /* A second bead that's known from papers has a gold ring, and a debt has a red one. */
 .papers .second { box-shadow: 0 0 0 2px var(--gold) }
 .tending .second { box-shadow: 0 0 0 2px var(--red); animation: found .7s ease-out }
+
+/* A guess is never ringed, even where it's one of a finding's copies. */
+.marked .second { box-shadow: none }
+
+.pencil { display: contents }
+.pencil > :global(button) { position: absolute; inset: -1px -1px -5px; width: auto; height: auto; min-height: 0; padding: 0; border-radius: 7px; cursor: pointer }
+.pencil > :global(button:is(:hover, [aria-expanded=true])) { background: #3a2a201f }
+.title { display: block; padding: 4px 8px; color: var(--muted-foreground) }
+.choice { display: flex; align-items: center; gap: 10px; min-height: 28px; --bead: 22px }
 
 @keyframes found { from { transform: scale(2.2); opacity: 0 } }
 
@@ -39,6 +48,10 @@
 .bead.spotted path { stroke-width: 4.2 }
 .bead:is(.horned, .hornless, .perky, .lop) path { fill: var(--glyph, white); stroke-width: .8 }
 .bead.unknown circle { stroke-dasharray: 2.5 2.6 }
+
+.bead.penciled { overflow: visible }
+.bead.penciled rect { fill: white; stroke: #4c515c; stroke-width: 1.2; stroke-dasharray: 2.6 2.1 }
+.bead.penciled polygon { fill: #4c515c; stroke: white; stroke-width: .8 }
 
 @media (max-width: 520px) {
   .beads { column-gap: 2px }

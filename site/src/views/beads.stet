@@ -1,29 +1,79 @@
 // Draws genes as beads, with a column for each gene and the copy that shows on top.
+import icons { Icon }
 import math
+import widgets/menus
+import ../play
+import ../rules/cards { Card }
 import ../rules/genes { Allele }
-import ../rules/readings { Reading }
+import ../rules/pencil { Column }
+import ../rules/readings { Subject }
 import ../rules/words
 
-pub view Beads(readings: [Reading]) {
+pub view Beads(subject: Subject) {
   <span class="beads">
-    for reading in readings {
-      <span
-        class="gene {reading.source.name}"
-        role="img"
-        aria-label={describe(reading)}
-        data-tip={describe(reading)}
-      >
-        <Bead allele={reading.copies.stronger}/>
-        <span class="second">
-          if reading.copies.is_open() {
-            <UnknownBead/>
-          } else {
-            <BeadOf alleles={reading.copies.weaker}/>
-          }
-        </span>
-      </span>
+    for reading in subject.readings {
+      <GeneBeads card={subject.card} column={play.column(subject.card, reading)}/>
     }
   </span>
+}
+
+view GeneBeads(card: Card, column: Column) {
+  is_fixed = column.offer.is_empty()
+
+  <span
+    class="gene {column.reading.source.name}"
+    class.marked={column.mark is not none}
+    role={if is_fixed { "img" } else { "group" }}
+    aria-label={describe(column)}
+    data-tip={if is_fixed { describe(column) } else { none }}
+  >
+    <Bead allele={column.reading.copies.stronger}/>
+    <span class="second"><SecondBead column={column}/></span>
+    if not is_fixed { <Pencil card={card} column={column}/> }
+  </span>
+}
+
+view SecondBead(column: Column) {
+  if column.mark is some(allele) {
+    <PenciledBead allele={allele}/>
+  } else if column.reading.copies.is_open() {
+    <UnknownBead/>
+  } else {
+    <BeadOf alleles={column.reading.copies.weaker}/>
+  }
+}
+
+// A clear button that lies over a gene's beads, and opens a menu of the copies on offer.
+view Pencil(card: Card, column: Column) {
+  gene = column.reading.gene
+  title = "Pencil {card.name}'s {gene.name}"
+
+  // A press here mustn't reach the stall, which would choose the animal.
+  <span class="pencil" role="presentation" on.click={event.stop_propagation()}>
+    <menus.Menu class="plain" aria-label={title} data-tip={describe(column)} popup_label={title}>
+      view label() {}
+      <small class="title" aria-hidden="true">{title}</small>
+      for allele in column.offer {
+        <menus.RadioItem checked={column.mark == allele} on.click={play.pencil_in(card, gene, allele)}>
+          <span class="choice"><Bead allele={allele}/>{allele.name}</span>
+        </menus.RadioItem>
+      }
+      if column.mark is not none {
+        <menus.MenuItem on.click={play.pencil_in(card, gene, none)}>
+          <span class="choice"><Icon name={icons.eraser}/>"Rub out"</span>
+        </menus.MenuItem>
+      }
+    </menus.Menu>
+  </span>
+}
+
+// A guess is a small bead on a dashed slip of paper, with a pencil across its corner.
+pub view PenciledBead(allele: Allele) {
+  <svg class="bead penciled {allele.name}" viewBox="-10 -10 20 20" aria-hidden="true">
+    <rect x="-9.4" y="-9.4" width="18.8" height="18.8" rx="2"/>
+    <g transform="translate(-.8 -.8) scale(.72)"><circle r="9.3"/><path d={glyph(allele)}/></g>
+    <polygon points="2.5,11 3.6,7 10,.6 12.9,3.5 6.5,9.9"/>
+  </svg>
 }
 
 pub view Bead(allele: Allele) {
@@ -76,12 +126,14 @@ table glyph(allele: Allele) -> Str {
   :y                               => "M-3-4l3 4l3-4M0 0v4.5"
 }
 
-fn describe(reading: Reading) -> Text {
+fn describe(column: Column) -> Text {
+  reading = column.reading
   how = match reading.source {
     :look => ""
     :papers => " (on papers)"
     :tending => " (a debt)"
   }
 
-  "{reading.gene.label}: {words.copies(reading.copies)}{how}"
+  mark = if column.mark is some(allele) { "; penciled {allele.name}" } else { "" }
+  "{reading.gene.label}: {words.copies(reading.copies)}{how}{mark}"
 }

@@ -30,8 +30,6 @@ h2 small { margin-left: 10px; font: .82rem var(--font-sans); color: var(--muted-
 
 .animal {
   position: relative;
-  display: block;
-  width: 100%;
   padding: 6px 2px 8px;
   border: 2px solid transparent;
   border-radius: 12px;
@@ -41,11 +39,14 @@ h2 small { margin-left: 10px; font: .82rem var(--font-sans); color: var(--muted-
 }
 
 .animal:hover { translate: 0 -2px; box-shadow: 0 4px 8px #5b3b1833 }
-.animal[aria-pressed=true] { border-color: #2f7a4d; background: #eff8e2; box-shadow: 0 0 0 2px #2f7a4d }
-.refused .animal[aria-pressed=true] { border-color: var(--red); border-style: dashed; background: #fdeae3; box-shadow: none }
+.animal.chosen { border-color: #2f7a4d; background: #eff8e2; box-shadow: 0 0 0 2px #2f7a4d }
+.refused .animal.chosen { border-color: var(--red); border-style: dashed; background: #fdeae3; box-shadow: none }
 .crossed-out .animal { opacity: .42; filter: grayscale(.8) }
 
-.refusal { position: absolute; top: -9px; left: 2px; padding: 1px 5px; border-radius: 7px; background: #a52a20; color: white; font-size: .7rem; font-weight: 600; line-height: 1.2; text-align: left; white-space: nowrap }
+.choose { position: absolute; inset: 0; width: 100%; height: 100%; border-radius: 10px }
+.animal > :global(.portrait) { position: relative }
+
+.refusal { position: absolute; z-index: 1; top: -9px; left: 2px; padding: 1px 5px; border-radius: 7px; background: #a52a20; color: white; font-size: .7rem; font-weight: 600; line-height: 1.2; text-align: left; white-space: nowrap }
 
 .cross { position: absolute; top: 2px; right: 2px; display: grid; place-items: center; width: 26px; height: 26px; padding: 0; border-radius: 50%; color: #94805f; cursor: pointer }
 .cross:hover, .cross[aria-pressed=true] { background: #5a3d28; color: white }

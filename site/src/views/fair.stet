@@ -39,7 +39,7 @@ view Founders(game: Game) {
     <p>{words.heir_rule(game.album[game.at()].line, game.level.visits - game.at())}</p>
     for sex in Sex.all {
       if readings.parent(game, game.level.visits, sex) is some(founder) {
-        <div><b>{founder.card.name}</b><Beads readings={founder.readings}/></div>
+        <div><b>{founder.card.name}</b><Beads subject={founder}/></div>
       }
     }
   </aside>
@@ -48,17 +48,18 @@ view Founders(game: Game) {
 view Stall(subject: Subject, place: Size) {
   (name, sex) = (subject.card.name, subject.card.sex)
   is_crossed_out = play.is_crossed_out(sex, place)
+  is_chosen = play.chosen(sex) == place
   partner = play.refused_with(sex, place)
 
   <div class="stall" class.crossed-out={is_crossed_out} class.refused={partner is not none}>
-    <button
-      class="plain animal"
-      aria-pressed={play.chosen(sex) == place}
-      on.click={play.choose(sex, place)}
-    >
+    // The beads have buttons, so they can't be inside this one. Its clicks bubble up to the card.
+    <div class="animal" class.chosen={is_chosen} on.click={play.choose(sex, place)}>
+      <button class="plain choose" aria-pressed={is_chosen}>
+        <span class="sr-only">"{name}, {sex.name}"</span>
+        if partner is some(other) { " " <span class="refusal">"Refused with {other}"</span> }
+      </button>
       <Portrait subject={subject} age={:old}/>
-      if partner is some(other) { <span class="refusal">"Refused with {other}"</span> }
-    </button>
+    </div>
     <button
       class="plain cross"
       aria-label="Cross out {name}"

@@ -14,6 +14,6 @@ pub view Portrait(subject: Subject, age: Age) {
         if card.sex == :doe { "♀" } else { "♂" }
       </span>
     </span>
-    <Beads readings={subject.readings}/>
+    <Beads subject={subject}/>
   </span>
 }
