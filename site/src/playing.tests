@@ -42,7 +42,7 @@ pub fn drawing(tab: BrowserTab, within: Str, name: Str) -> Text {
   seen.join(" ")
 }
 
-pub fn choose(tab: BrowserTab, name: Str) { tab.click(css(".pen [data-name={name}]")) }
+pub fn choose(tab: BrowserTab, name: Str) { tab.click(css(".pen [data-name={name}] .name")) }
 
 // Pencils a copy into an animal's bead, or with "Rub out", rubs its mark out.
 pub fn pencil(tab: BrowserTab, name: Str, gene: Gene, choice: Str, within: Str = ".pen") {

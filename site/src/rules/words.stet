@@ -64,7 +64,12 @@ pub fn objection(found: Objection) -> Text {
     }
     :too_varied(kits) => {
       told = kits.map(kit => about(kit, gene))
-      limit = if kits.size == 2 { "either kit, but not both" } else { "each kit, but not all of them" }
+      limit = if kits.size == 2 {
+        "either kit, but not both"
+      } else {
+        "each kit, but not all of them"
+      }
+
       "{told[..told.size - 1].join(", ")}, and {told[told.size - 1]}. This pair could have {limit}. "
         + "Each parent has only two copies to share out."
     }

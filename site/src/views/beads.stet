@@ -54,7 +54,10 @@ view Pencil(card: Card, column: Column) {
       view label() {}
       <small class="title" aria-hidden="true">{title}</small>
       for allele in column.offer {
-        <menus.RadioItem checked={column.mark == allele} on.click={play.pencil_in(card, gene, allele)}>
+        <menus.RadioItem
+          checked={column.mark == allele}
+          on.click={play.pencil_in(card, gene, allele)}
+        >
           <span class="choice"><Bead allele={allele}/>{allele.name}</span>
         </menus.RadioItem>
       }

@@ -24,6 +24,7 @@ pub view Fair(game: Game) {
     for sex in Sex.all {
       <div class="pen" role="group" aria-label="{sex.name}s">
         for place, card in game.visit().fair.pen(sex) key card.name {
+          // allow(old-index): only a bead's menu waits, and it goes by the card and not the place.
           <Stall subject={Subject.of(card, game.level)} place={place}/>
         }
       </div>
