@@ -198,6 +198,12 @@ spec fn has_bead(copies: Copies, allele: Allele) -> Bool {
   copies.stronger == allele or copies.weaker == [allele]
 }
 
+// The parent who is one of the waiting kits. The first litter has none.
+pub fn waiting_heir(game: Game) -> Subject? {
+  at = game.at()
+  if at > 0 { parent(game, at - 1, game.album[at - 1].line) } else { none }
+}
+
 pub fn was_tended(game: Game, at: Int, gene: Gene) -> Bool {
   game.visits.get(at) is some(visit) and visit.chores.has(gene)
 }
@@ -244,7 +250,7 @@ pub fn accounts(game: Game) -> List<Account> {
   }
 
   at = game.at()
-  heir = if at > 0 { parent(game, at - 1, game.album[at - 1].line) } else { none }
+  heir = waiting_heir(game)
   var kits = litter(game, at)
   if heir is some(subject) { kits.insert(0, subject) }
 

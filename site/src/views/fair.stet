@@ -12,8 +12,9 @@ import ./portrait { Portrait }
 
 pub view Fair(game: Game) {
   live accounts = readings.accounts(game)
+  live heir = readings.waiting_heir(game)
 
-  <Ledger accounts={@accounts}/>
+  <Ledger accounts={@accounts} heir={@heir}/>
   if game.can_founders_object() { <Founders game={game}/> }
   <section id="fair" class="fair" aria-label="The fair">
     <div class="awning">

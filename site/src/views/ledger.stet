@@ -1,10 +1,11 @@
 // The debts that the next parents have to pay, with a column for each gene.
+import ../play
 import ../rules/debts { Debt }
-import ../rules/readings { Account }
+import ../rules/readings { Account, Subject }
 import ../rules/words
 import ./beads { Bead, BeadOf }
 
-pub view Ledger(accounts: [Account]) {
+pub view Ledger(accounts: [Account], heir: Subject?) {
   <section class="ledger" aria-label="Debts">
     <h2>
       "What the kits are owed"
@@ -25,8 +26,13 @@ pub view Ledger(accounts: [Account]) {
               </li>
             }
           </ul>
-          if account.unchecked is some(name) {
-            <p class="unchecked">"You didn't check what {name} hides."</p>
+          if account.unchecked is some(name) and heir is some(kit) {
+            <p class="unchecked">
+              "You didn't check what {name} hides."
+              if play.column(kit.card, kit.readings[Int(account.gene)]).mark is some(allele) {
+                " You penciled {allele.name}."
+              }
+            </p>
           }
         </div>
       }

@@ -110,3 +110,45 @@ test "a chore keeps a mark that it leaves open, and rubs out one that it settles
   playing.play_on(tab, saved_game(tab))
   expect tab.is_visible("The family album") and tab.count(css(".penciled, .gene button")) == 0
 }
+
+test "the ledger mentions an unchecked heir's mark, and never counts it" {
+  tab = open_tab("/")
+  start(tab, "Mountain", 161)
+  propose(tab, "Bryony", "Dill")
+  tend(tab, "Part their wool", "Whistle to them")
+  lines = tab.texts(css(".ledger li"))
+  pencil(tab, "Dill", :coat, "snow", within: ".tree")
+  pencil(tab, "Bryony", :horns, "horned", within: ".tree")
+  expect tab.texts(css(".unchecked")) == ["You didn't check what Dill hides."]
+
+  pencil(tab, "Dill", :spots, "plain", within: ".tree")
+  expect tab.texts(css(".unchecked")) == ["You didn't check what Dill hides. You penciled plain."]
+  expect tab.texts(css("[data-gene=spots] .debt"))[0] == "spotted from either"
+  expect tab.texts(css("[data-gene=spots] li small"))[0] == "Dill, Monty"
+  expect tab.texts(css(".ledger li")) == lines
+}
+
+test "whatever is penciled, a refusal gives the same reason" {
+  set_time_limit(2m)
+  tab = open_tab("/")
+  is_moor = each(false, true)
+  if is_moor {
+    start(tab, "Moor", 54)
+    propose(tab, "Edie", "Tam")
+    tend(tab)
+  } else {
+    start(tab, "Mountain", 3)
+  }
+
+  pair: List<Text> = if is_moor { ["Dot", "Monty"] } else { ["Dot", "Basil"] }
+  propose(tab, pair[0], pair[1])
+  reasons = tab.texts(css(".objection"))
+  for name in pair + ["Tam"] {
+    for guess in offer(tab, name, :coat, within: ".tree") {
+      pencil(tab, name, :coat, guess, within: ".tree")
+      expect tab.texts(css(".objection")) == reasons
+    }
+  }
+
+  expect reasons.size == 1 and marks(tab, ".tree").size >= 2
+}
