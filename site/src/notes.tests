@@ -1,6 +1,8 @@
 import random { Rng }
 import test_tabs { BrowserTab, css, open_tab }
-import ./playing { choose, names, propose, saved_game, start, tend }
+import ./playing {
+  choose, names, pass_on, propose, saved_game, sleep_through, start, tend, two_browsers,
+}
 
 with test_tabs
 
@@ -42,17 +44,6 @@ test "tabs share their crosses, and one lets go of an animal that another had ch
   choose(second, "Elm")
   expect crossed(first) == "" and chosen(second) == "Elm"
 }
-
-// Gives a tab what one in another browser has saved, as if they shared their storage.
-fn pass_on(to: BrowserTab, from: BrowserTab, is_heard: Bool) {
-  for key in ["game", "crosses"] {
-    to.store(:local, key, from.stored(:local, key), is_heard: is_heard)
-  }
-}
-
-fn sleep_through(sleeper: BrowserTab, awake: BrowserTab) { pass_on(sleeper, awake, false) }
-
-fn two_browsers() -> (BrowserTab, BrowserTab) { (open_tab("/"), open_tab("/", browser: "awake")) }
 
 test "a cross that a tab slept through costs it neither its move nor its ribbon" {
   (sleeper, awake) = two_browsers()

@@ -85,6 +85,15 @@ test "an old save plays to the end with nobody renamed, and no name used twice" 
   expect Set.of(met.map(card => card.name)).size == met.size
 }
 
+// This is how 6c10467, the last version with no pencil, saved a game's id and its crosses.
+test "a game that was saved with Elm crossed out opens with Elm crossed out" with test_tabs {
+  tab = open_saved(refused.trim()[..refused.trim().size - 1] + `,"id":319591600117}`)
+  fair = `{"game":319591600117,"level":"meadow","number":161,"visit":0}`
+  tab.store(:local, "crosses", `{"fair":` + fair + `,"names":["Elm"]}`)
+  tab.reload()
+  expect names(tab, ".crossed-out") == ["Elm"] and tab.count(css(".warning, .penciled")) == 0
+}
+
 test "an old finished album reveals the same genes" with test_tabs {
   tab = open_saved(finished)
   expect tab.texts(css(".finale .caption p"))

@@ -128,6 +128,19 @@ pub fn open_saved(text: Str) -> BrowserTab {
   tab
 }
 
+// Gives a tab what one in another browser has saved, as if they shared their storage.
+pub fn pass_on(to: BrowserTab, from: BrowserTab, is_heard: Bool) {
+  for key in ["game", "crosses", "marks"] {
+    to.store(:local, key, from.stored(:local, key), is_heard: is_heard)
+  }
+}
+
+pub fn sleep_through(sleeper: BrowserTab, awake: BrowserTab) { pass_on(sleeper, awake, false) }
+
+pub fn two_browsers() -> (BrowserTab, BrowserTab) {
+  (test_tabs.open_tab("/"), test_tabs.open_tab("/", browser: "awake"))
+}
+
 pub fn saved_game(tab: BrowserTab) -> Game {
   json.decode<Game>(tab.stored(:local, "game") else panic("nothing was saved"))
 }
