@@ -3,6 +3,7 @@ import ./cards { Card, Clue }
 import ./debts { Copies, Debt }
 import ./genes { Allele, Gene, Sex }
 import ./objections { Kit, Objection }
+import ./squares { Look, Odds }
 
 // Joins words as in "ink, rust or honey".
 pub fn listed(words: [Text], joiner: Str) -> Text {
@@ -109,6 +110,16 @@ pub fn heir_rule(line: Sex, distance: Int) -> Text {
 fn kin(sex: Sex, distance: Int) -> Text {
   child = if sex == :doe { "daughter" } else { "son" }
   if distance == 1 { "{child}" } else { "{"great-".repeat(distance - 2)}grand{child}" }
+}
+
+// The kits in a cell of a square, as in "perky or lop daughter".
+pub fn kits(possible: [Look], sex: Sex?) -> Text {
+  named = listed(possible.map(one => "{one.name}"), "or")
+  if sex is some(known) { "{named} {kin(known, 1)}" } else { named }
+}
+
+pub fn odds(shares: [Odds]) -> Text {
+  shares.map(share => "{share.quarters} in 4 {kits([share.look], share.sex)}").join(", ")
 }
 
 // How a gene is inherited, in a few words.
