@@ -11,7 +11,7 @@ import ./rules/genes { Allele, Gene, Sex }
 import ./rules/levels { Level }
 import ./rules/marks { GameId }
 import ./rules/pencil { Column }
-import ./rules/readings { Reading }
+import ./rules/readings { Subject }
 
 // This one starts gently, and has a hidden debt at its second fair.
 const first_puzzle = 161
@@ -109,8 +109,9 @@ pub fn toggle_cross(sex: Sex, place: Size) {
   drop_old_choices()
 }
 
-pub fn column(card: Card, reading: Reading) -> Column {
-  Column.of(@current, card, reading, notes.penciled.get(@game_id, card.name, reading.gene))
+pub fn column(subject: Subject, gene: Gene) -> Column {
+  noted = notes.penciled.get(@game_id, subject.card.name, gene)
+  Column.of(@current, subject.card, subject.readings[Int(gene)], noted)
 }
 
 // Pencils a copy into a bead, or with none, rubs its mark out.

@@ -204,6 +204,12 @@ pub fn waiting_heir(game: Game) -> Subject? {
   if at > 0 { parent(game, at - 1, game.album[at - 1].line) } else { none }
 }
 
+// Every kit that the fair's pair would have had, with the heir first.
+pub fn waiting(game: Game) -> List<Subject> {
+  kits = litter(game, game.at())
+  if waiting_heir(game) is some(heir) { [heir] + kits } else { kits }
+}
+
 pub fn was_tended(game: Game, at: Int, gene: Gene) -> Bool {
   game.visits.get(at) is some(visit) and visit.chores.has(gene)
 }

@@ -13,7 +13,7 @@
 .pencil { display: contents }
 .pencil > :global(button) { position: absolute; inset: -1px -1px -5px; width: auto; height: auto; min-height: 0; padding: 0; border-radius: 7px; cursor: pointer }
 .pencil > :global(button:is(:hover, [aria-expanded=true])) { background: #3a2a201f }
-.title { display: block; padding: 4px 8px; color: var(--muted-foreground) }
+.title { display: block; padding: 4px 8px; color: var(--muted-foreground); text-align: left }
 .choice { display: flex; align-items: center; gap: 10px; min-height: 28px; --bead: 22px }
 
 @keyframes found { from { transform: scale(2.2); opacity: 0 } }

@@ -7,17 +7,18 @@ import ../rules/cards { Card }
 import ../rules/genes { Allele }
 import ../rules/pencil { Column }
 import ../rules/readings { Subject }
+import ../rules/squares { Side }
 import ../rules/words
 
 pub view Beads(subject: Subject) {
   <span class="beads">
     for reading in subject.readings {
-      <GeneBeads card={subject.card} column={play.column(subject.card, reading)}/>
+      <GeneBeads card={subject.card} column={play.column(subject, reading.gene)}/>
     }
   </span>
 }
 
-view GeneBeads(card: Card, column: Column) {
+pub view GeneBeads(card: Card, column: Column) {
   is_fixed = column.offer.is_empty()
 
   <span
@@ -33,6 +34,24 @@ view GeneBeads(card: Card, column: Column) {
   </span>
 }
 
+// One of a gene's two beads, standing alone as it does in a square.
+pub view OneBead(column: Column, side: Side) {
+  if side == :showing {
+    allele = column.reading.copies.stronger
+    <span role="img" aria-label={allele.name}><Bead allele={allele}/></span>
+  } else {
+    how = if column.mark is none { "" } else { "penciled " }
+    <span
+      class={column.reading.source.name}
+      class.marked={column.mark is not none}
+      role="img"
+      aria-label="{how}{words.any_of(column.guessed().weaker)}"
+    >
+      <span class="second"><SecondBead column={column}/></span>
+    </span>
+  }
+}
+
 view SecondBead(column: Column) {
   if column.mark is some(allele) {
     <PenciledBead allele={allele}/>
@@ -44,7 +63,7 @@ view SecondBead(column: Column) {
 }
 
 // A clear button that lies over a gene's beads, and opens a menu of the copies on offer.
-view Pencil(card: Card, column: Column) {
+pub view Pencil(card: Card, column: Column) {
   gene = column.reading.gene
   title = "Pencil {card.name}'s {gene.name}"
 

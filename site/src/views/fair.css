@@ -67,7 +67,8 @@ h2 small { margin-left: 10px; font: .82rem var(--font-sans); color: var(--muted-
 
 .gate.refused { border-color: var(--red); background: #fdeae3 }
 .gate.refused b { color: #a52a20 }
-.gate button { flex: none }
+.actions { display: flex; flex: none; gap: 8px }
+.actions > .primary { flex: 1 0 auto }
 .verdict { flex: 1; font-size: .88rem; line-height: 1.3 }
 .verdict p { margin: 0 }
 

@@ -9,6 +9,7 @@ import ../rules/words
 import ./beads { Beads }
 import ./ledger { Ledger }
 import ./portrait { Portrait }
+import ./punnett { Squares }
 
 pub view Fair(game: Game) {
   live accounts = readings.accounts(game)
@@ -89,13 +90,16 @@ view Gate(game: Game) {
         <p>"Could {pair_names(game, pick)} have had every kit?"</p>
       }
     </div>
-    <button
-      class="primary"
-      aria-disabled={play.pick is none or play.is_refused}
-      on.click={play.propose()}
-    >
-      "Propose this pair"
-    </button>
+    <div class="actions">
+      if play.pick is some(pick) { <Squares game={game} pick={pick}/> }
+      <button
+        class="primary"
+        aria-disabled={play.pick is none or play.is_refused}
+        on.click={play.propose()}
+      >
+        "Propose this pair"
+      </button>
+    </div>
   </footer>
 }
 

@@ -29,7 +29,7 @@ pub view Ledger(accounts: [Account], heir: Subject?) {
           if account.unchecked is some(name) and heir is some(kit) {
             <p class="unchecked">
               "You didn't check what {name} hides."
-              if play.column(kit.card, kit.readings[Int(account.gene)]).mark is some(allele) {
+              if play.column(kit, account.gene).mark is some(allele) {
                 " You penciled {allele.name}."
               }
             </p>

@@ -1,3 +1,4 @@
+import ../rules/cards { Card }
 import ../rules/readings { Subject }
 import ./beads { Beads }
 import ./creature { Age, Creature }
@@ -8,12 +9,16 @@ pub view Portrait(subject: Subject, age: Age) {
 
   <span class="portrait" data-name={card.name}>
     <Creature card={card} age={age}/>
-    <span class="name">
-      <b>{card.name}</b>
-      <span class="sex" role="img" aria-label={card.sex.name}>
-        if card.sex == :doe { "♀" } else { "♂" }
-      </span>
-    </span>
+    <Name card={card}/>
     <Beads subject={subject}/>
+  </span>
+}
+
+pub view Name(card: Card) {
+  <span class="name">
+    <b>{card.name}</b>
+    <span class="sex" role="img" aria-label={card.sex.name}>
+      if card.sex == :doe { "♀" } else { "♂" }
+    </span>
   </span>
 }
