@@ -38,12 +38,24 @@ test "the field guide shows how every gene looks" {
   expect tab.count(css(".guide")) == 0
 }
 
+test "the field guide explains the pencil and the squares" {
+  tab = open_tab("/")
+  tab.click("Field guide")
+  expect tab.texts(css(".guide .tool b")) == ["Pencil.", "Squares."]
+  expect tab.texts(css(".guide .key li:has(.penciled)")) == ["Penciled in, as your own guess."]
+}
+
 test "clicking about at random never breaks the page" {
   set_time_limit(2m)
   tab = open_tab("/")
-  stage = each(0..3)
+  stage = each(0..4)
   if stage == 1 { playing.propose(tab, "Holly", "Bram") }
   if stage == 2 { playing.finish_first_puzzle(tab) }
+  if stage == 3 {
+    playing.propose(tab, "Bess", "Bram")
+    tab.click("Squares")
+  }
+
   tab.run_random_steps(30)
   expect tab.count(css(".tree")) == 1
 }

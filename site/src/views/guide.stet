@@ -3,7 +3,7 @@ import widgets/dialog { Dialog }
 import ../rules/cards { Card }
 import ../rules/genes { Allele, Gene, Pair, Sex, per_gene }
 import ../rules/words
-import ./beads { Bead, BeadOf, UnknownBead }
+import ./beads { Bead, BeadOf, PenciledBead, UnknownBead }
 import ./creature { Creature }
 
 pub view Guide(on.close) {
@@ -27,6 +27,16 @@ pub view Guide(on.close) {
       </li>
     </ol>
     <Key/>
+    <p class="tool">
+      <b>"Pencil. "</b>
+      "Press a “?” or a split bead of an animal in the pens, or of a parent, to pencil in a guess or rub it out. "
+      "It's only a note, and may be wrong. A chore rubs it out if it settles that bead or rules your guess out."
+    </p>
+    <p class="tool">
+      <b>"Squares. "</b>
+      "Choose a doe and a buck, and press “Squares”. Each cell takes one of her beads and one of his, and names every look that such a kit could have. "
+      "Once each has just one, you get the odds. Whether the kits fit is for you to say."
+    </p>
     for gene in Gene.all { <Plate gene={gene}/> }
   </Dialog>
 }
@@ -39,6 +49,7 @@ view Key() {
       <span class="ring red"><Bead allele={:horned}/></span>"A hidden debt, found by tending."
     </li>
     <li><BeadOf alleles={[:rust, :honey, :snow]}/>"Known to be one of these coats."</li>
+    <li><PenciledBead allele={:honey}/>"Penciled in, as your own guess."</li>
   </ul>
 }
 
