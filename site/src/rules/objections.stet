@@ -68,7 +68,15 @@ fn diagnose(album: [Generation], at: Size, gene: Gene) -> Reason {
   }
 
   if solver.couples(album, gene, at).is_empty() {
-    return :too_varied(smallest_clash(parents, kits.map(item => item.0), gene))
+    waiting = kits.map(item => item.0)
+    clashing = smallest_clash(parents, waiting, gene)
+    proof if is_in_view(album, at, gene) {
+      prove every card in album[at].litter { waiting.has(Kit { card, hides: [] }) }
+      prove at == 0 or owes_it_all(waiting[waiting.size - 1], album, at, gene)
+      no_fewer_clash(clashing, waiting, parents, album, at, gene)
+    }
+
+    return :too_varied(clashing)
   }
 
   needs = Copies.owed(album, gene, at, generation.line)
@@ -116,13 +124,28 @@ fn kits_to_explain(album: [Generation], at: Size, gene: Gene) -> List<(Kit, List
 
 // The fewest of these kits that the parents can't have together.
 fn smallest_clash(parents: Parents, kits: [Kit], gene: Gene) -> List<Kit> {
+  claim every kit in result { kits.has(kit) }
+  claim not can_have_together(parents, result, gene)
+  claim every fewer: List<Kit> {
+    if fewer.size < result.size and every kit in fewer { kits.has(kit) } {
+      can_have_together(parents, fewer, gene)
+    }
+  }
+
   couples = combine(
     parents.mother.pairs(gene),
     parents.father.pairs(gene),
     (mother, father) => Couple { mother, father },
   )
 
+  prove every couple: Couple {
+    couples.has(couple)
+      == (parents.mother.allows(gene, couple.mother) and parents.father.allows(gene, couple.father))
+  }
+
   for most in 0..=kits.size {
+    invariant most == 0 or can_have_any(couples, kits, gene, most - 1)
+
     if clash(couples, kits, gene, most) is some(found) { return found }
   }
 
@@ -132,16 +155,31 @@ fn smallest_clash(parents: Parents, kits: [Kit], gene: Gene) -> List<Kit> {
 // At most this many of the kits, which none of the couples could have together. The last kit is
 // left out if it can be, so an heir's hidden debt is only brought up when it's needed.
 fn clash(couples: [Couple], kits: [Kit], gene: Gene, most: Size) -> List<Kit>? {
+  claim if result is some(found) {
+    found.size <= most
+      and every kit in found { kits.has(kit) }
+      and not can_have_all(couples, found, gene)
+  } else {
+    can_have_any(couples, kits, gene, most)
+  }
+
   if couples.is_empty() { return [] }
   if most == 0 or kits.is_empty() { return none }
 
   (earlier, last) = (kits[..kits.size - 1], kits[kits.size - 1])
   if clash(couples, earlier, gene, most) is some(found) { return found }
   left = couples.filter(couple => last.could_be_born_to(gene, couple))
-  (try clash(left, earlier, gene, most - 1)) + [last]
+  others = clash(left, earlier, gene, most - 1) else {
+    proof with_or_without_the_last(couples, left, kits, gene, most)
+    return none
+  }
+
+  others + [last]
 }
 
 fn Kit.could_be_born_to(self, gene: Gene, couple: Couple) -> Bool {
+  claim result == is_born_to(self, gene, couple)
+
   couple.square().any(pair => {
     @card.allows(gene, pair) and (@hides.is_empty() or @hides.has(pair.weaker()))
   })

@@ -2,7 +2,7 @@
 import ./cards { Card }
 import ./debts { Copies }
 import ./game { Game }
-import ./genes { Allele, Gene }
+import ./genes { Allele, Gene, Pair }
 import ./readings { Reading, Subject }
 
 // One gene's two beads, with what can be penciled into the second, and what has been.
@@ -34,6 +34,11 @@ pub fn Column.of(game: Game, card: Card, reading: Reading, noted: Allele?) -> Co
 
 // The two beads as the player takes them to be.
 pub fn Column.guessed(self) -> Copies {
+  claim every pair: Pair {
+    result.allows(pair)
+      == (@reading.copies.allows(pair) and (@mark is none or @mark == pair.weaker()))
+  }
+
   if @mark is some(allele) {
     Copies { ..@reading.copies, weaker: [allele] }
   } else {
@@ -43,8 +48,21 @@ pub fn Column.guessed(self) -> Copies {
 
 // Whether the animal is in the pens or is a parent in the tree, in a game that's still going.
 fn takes_pencil(game: Game, card: Card) -> Bool {
-  is_in_pens = game.stage == :choosing and game.visit().fair.pen(card.sex).has(card)
-  is_in_pens or (game.stage != :finished and generation_of(game, card) is not none)
+  claim result == (game.stage != :finished and (is_in_pens(game, card) or is_parent(game, card)))
+
+  is_for_sale = game.stage == :choosing and game.visit().fair.pen(card.sex).has(card)
+  is_for_sale or (game.stage != :finished and generation_of(game, card) is not none)
+}
+
+spec fn is_in_pens(game: Game, card: Card) -> Bool {
+  fair = game.visits[game.visits.size - 1].fair
+  game.stage == :choosing and (fair.does.has(card) or fair.bucks.has(card))
+}
+
+spec fn is_parent(game: Game, card: Card) -> Bool {
+  any page in game.album {
+    page.parents is some(parents) and (parents.mother == card or parents.father == card)
+  }
 }
 
 fn generation_of(game: Game, card: Card) -> Size? {
@@ -54,6 +72,11 @@ fn generation_of(game: Game, card: Card) -> Size? {
 // What this animal's bead offers now, for a tab that drew it some moves ago.
 pub fn offer(game: Game, card: Card, gene: Gene) -> List<Allele> {
   require game.level.uses(gene)
+
+  // An animal in the pens gives away nothing but its card.
+  claim if not is_parent(game, card) and not result.is_empty() {
+    every second: Allele { result.has(second) == card.could_have(gene, second) }
+  }
 
   subject = match generation_of(game, card) {
     some(at) => readings.parent(game, at, card.sex) else panic("the parent has gone")

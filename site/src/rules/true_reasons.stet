@@ -12,7 +12,10 @@ pub spec fn Objection.is_true_of(self, album: [Generation], at: Size) -> Bool {
     :cannot_give(kit, _, _, _) | :neither_has(kit, _) => {
       kit.is_of(album, at, @gene) and @reason.is_a_mismatch(parents, kit, @gene)
     }
-    :too_varied(_) => is_too_varied(parents, album, at, @gene)
+    :too_varied(kits) => {
+      is_too_varied(parents, album, at, @gene)
+        and are_fewest_to_clash(kits, parents, album, at, @gene)
+    }
     :founders(card, needs, distance) => {
       card == parents.of(album[at].line)
         and distance == album.size - 1 - at
@@ -92,6 +95,37 @@ spec fn is_too_varied(parents: Parents, album: [Generation], at: Size, gene: Gen
         and can_bear(parents, gene, below.parent(album[at - 1].line))
     })
     and every couple: Couple { not can_stand(couple, album, gene, at) }
+}
+
+// Whether these are waiting kits that the pair can't have together, and any fewer they could.
+spec fn are_fewest_to_clash(
+  kits: [Kit],
+  parents: Parents,
+  album: [Generation],
+  at: Size,
+  gene: Gene,
+) -> Bool {
+  require at < album.size
+
+  every kit in kits { kit.is_of(album, at, gene) }
+    and not can_have_together(parents, kits, gene)
+    and every fewer: List<Kit> {
+      if fewer.size < kits.size and every kit in fewer { kit.is_of(album, at, gene) } {
+        can_have_together(parents, fewer, gene)
+      }
+    }
+}
+
+spec fn can_have_together(parents: Parents, kits: [Kit], gene: Gene) -> Bool {
+  any couple: Couple {
+    parents.mother.allows(gene, couple.mother)
+      and parents.father.allows(gene, couple.father)
+      and every kit in kits { is_born_to(kit, gene, couple) }
+  }
+}
+
+spec fn is_born_to(kit: Kit, gene: Gene, couple: Couple) -> Bool {
+  any pair: Pair { couple.can_have(pair) and kit.could_have(gene, pair) }
 }
 
 // Whether the pair fit the kits, but only if the heir has these copies, which can't come down to

@@ -154,3 +154,111 @@ proof fn the_offers_match_up(parents: Parents, kit: Kit, pairs: [Pair], gene: Ge
 spec fn is_on_offer(parents: Parents, gene: Gene, allele: Allele) -> Bool {
   can_give(parents.mother, gene, allele) or can_give(parents.father, gene, allele)
 }
+
+spec fn can_have_all(couples: [Couple], kits: [Kit], gene: Gene) -> Bool {
+  any couple in couples {
+    every kit in kits { is_born_to(kit, gene, couple) }
+  }
+}
+
+// Whether, for any `most` of the kits, one of the couples could have them all.
+spec fn can_have_any(couples: [Couple], kits: [Kit], gene: Gene, most: Int) -> Bool {
+  every few: List<Kit> {
+    if few.size <= most and every kit in few { kits.has(kit) } { can_have_all(couples, few, gene) }
+  }
+}
+
+// Any few kits either leave out the last one, or are that one and fewer of the rest.
+proof fn with_or_without_the_last(
+  couples: [Couple],
+  left: [Couple],
+  kits: [Kit],
+  gene: Gene,
+  most: Size,
+) {
+  require not kits.is_empty()
+  require every couple in left {
+    couples.has(couple) and is_born_to(kits[kits.size - 1], gene, couple)
+  }
+
+  require can_have_any(couples, kits[..kits.size - 1], gene, most)
+  require can_have_any(left, kits[..kits.size - 1], gene, most - 1)
+  claim can_have_any(couples, kits, gene, most)
+
+  (earlier, last) = (kits[..kits.size - 1], kits[kits.size - 1])
+  prove every few: List<Kit> {
+    if few.size <= most and every kit in few { kits.has(kit) } { can_have_all(couples, few, gene) }
+  } by {
+    if few.has(last) {
+      rest = few.filter(kit => kit != last)
+      prove rest.size < few.size
+      prove every kit in rest { earlier.has(kit) }
+      prove can_have_all(left, rest, gene)
+      prove every kit in few { kit == last or rest.has(kit) }
+    } else {
+      prove every kit in few { earlier.has(kit) }
+    }
+  }
+}
+
+// Whether each pair that this kit could have would suit the descendants of generation `at`'s heir.
+spec fn owes_it_all(kit: Kit, album: [Generation], at: Size, gene: Gene) -> Bool {
+  0 < at < album.size and every pair: Pair {
+    if kit.could_have(gene, pair) {
+      any below: Couple {
+        can_stand(below, album, gene, at - 1) and below.parent(album[at - 1].line) == pair
+      }
+    }
+  }
+}
+
+// Nothing true that could be said of the heir asks more of its parents than its whole debt does. So
+// a clash that's the smallest among the listed kits is the smallest of all.
+proof fn no_fewer_clash(
+  clashing: [Kit],
+  listed: [Kit],
+  parents: Parents,
+  album: [Generation],
+  at: Size,
+  gene: Gene,
+) {
+  require at < album.size and every kit in listed { kit.is_of(album, at, gene) }
+  require every card in album[at].litter { listed.has(Kit { card, hides: [] }) }
+  require at == 0
+    or (not listed.is_empty() and owes_it_all(listed[listed.size - 1], album, at, gene))
+  require every kit in clashing { listed.has(kit) }
+    and not can_have_together(parents, clashing, gene)
+  require every fewer: List<Kit> {
+    if fewer.size < clashing.size and every kit in fewer { listed.has(kit) } {
+      can_have_together(parents, fewer, gene)
+    }
+  }
+
+  claim are_fewest_to_clash(clashing, parents, album, at, gene)
+
+  prove every fewer: List<Kit> {
+    if fewer.size < clashing.size and every kit in fewer { kit.is_of(album, at, gene) } {
+      can_have_together(parents, fewer, gene)
+    }
+  } by {
+    if at == 0 {
+      prove every kit in fewer { listed.has(kit) }
+    } else {
+      debtor = listed[listed.size - 1]
+      stricter = fewer.map(kit => if listed.has(kit) { kit } else { debtor })
+      prove every kit in stricter { listed.has(kit) }
+      prove can_have_together(parents, stricter, gene)
+      prove every kit in fewer {
+        listed.has(kit) or every pair: Pair {
+          if debtor.could_have(gene, pair) { kit.could_have(gene, pair) }
+        }
+      }
+
+      prove every couple: Couple {
+        if every kit in stricter { is_born_to(kit, gene, couple) } {
+          every place in 0..fewer.size { is_born_to(fewer[place], gene, couple) }
+        }
+      }
+    }
+  }
+}
