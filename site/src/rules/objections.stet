@@ -71,7 +71,6 @@ fn diagnose(album: [Generation], at: Size, gene: Gene) -> Reason {
     waiting = kits.map(item => item.0)
     clashing = smallest_clash(parents, waiting, gene)
     proof if is_in_view(album, at, gene) {
-      prove every card in album[at].litter { waiting.has(Kit { card, hides: [] }) }
       prove at == 0 or owes_it_all(waiting[waiting.size - 1], album, at, gene)
       no_fewer_clash(clashing, waiting, parents, album, at, gene)
     }

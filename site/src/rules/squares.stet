@@ -135,14 +135,5 @@ pub proof fn no_kit_is_missed(
       and any look in one.looks { look.clue == Clue.of(gene, kit, false) }
   }
 
-  hers: Side = if kit.from_mother == doe.stronger { :showing } else { :second }
-  his: Side = if kit.from_father == buck.stronger { :showing } else { :second }
-  one = cell(doe, buck, hers, his)
-  prove could_be(doe, hers, kit.from_mother) and could_be(buck, his, kit.from_father)
-  prove square(doe, buck).has(one)
-  prove one.sex == (if gene == :ears { some(sex) } else { none })
   prove any look: Look { look.clue == Clue.of(gene, kit, false) }
-  prove every look: Look {
-    if look.clue == Clue.of(gene, kit, false) { one.looks.has(look) }
-  }
 }

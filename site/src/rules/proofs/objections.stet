@@ -241,22 +241,13 @@ proof fn no_fewer_clash(
       can_have_together(parents, fewer, gene)
     }
   } by {
-    if at == 0 {
-      prove every kit in fewer { listed.has(kit) }
-    } else {
+    if at > 0 {
       debtor = listed[listed.size - 1]
       stricter = fewer.map(kit => if listed.has(kit) { kit } else { debtor })
-      prove every kit in stricter { listed.has(kit) }
       prove can_have_together(parents, stricter, gene)
       prove every kit in fewer {
         listed.has(kit) or every pair: Pair {
           if debtor.could_have(gene, pair) { kit.could_have(gene, pair) }
-        }
-      }
-
-      prove every couple: Couple {
-        if every kit in stricter { is_born_to(kit, gene, couple) } {
-          every place in 0..fewer.size { is_born_to(fewer[place], gene, couple) }
         }
       }
     }
