@@ -46,7 +46,7 @@ h2 small { margin-left: 10px; font: .82rem var(--font-sans); color: var(--muted-
 .choose { position: absolute; inset: 0; width: 100%; height: 100%; border-radius: 10px }
 .animal > :global(.portrait) { position: relative }
 
-.refusal { position: absolute; z-index: 1; top: -9px; left: 2px; padding: 1px 5px; border-radius: 7px; background: #a52a20; color: white; font-size: .7rem; font-weight: 600; line-height: 1.2; text-align: left; white-space: nowrap }
+.refusal { position: absolute; z-index: 1; top: -9px; left: 2px; padding: 1px 5px; border-radius: 7px; background: #a52a20; color: white; font-size: .7rem; font-weight: 600; line-height: 1.2; text-align: left; white-space: nowrap; pointer-events: none }
 
 .cross { position: absolute; top: 2px; right: 2px; display: grid; place-items: center; width: 26px; height: 26px; padding: 0; border-radius: 50%; color: #94805f; cursor: pointer }
 .cross:hover, .cross[aria-pressed=true] { background: #5a3d28; color: white }
@@ -76,6 +76,15 @@ h2 small { margin-left: 10px; font: .82rem var(--font-sans); color: var(--muted-
 .founders p { margin: 0; font-size: .82rem; line-height: 1.25 }
 .founders b { display: block; font-family: var(--font-heading); text-align: center }
 
+/* At these widths a stall is too narrow for a refusal on one line. */
+@media (max-width: 620px), (941px <= width <= 1150px) {
+  .refusal { top: -5px; left: -2px; max-width: calc(100% - 18px); padding: 1px 3px; font-size: .62rem; line-height: 1.1; white-space: normal }
+}
+
+@media (941px <= width <= 1150px) {
+  .actions { flex-direction: column }
+}
+
 @media (max-width: 940px) {
   .founders { display: grid }
 
@@ -86,7 +95,6 @@ h2 small { margin-left: 10px; font: .82rem var(--font-sans); color: var(--muted-
 @media (max-width: 520px) {
   .pen { gap: 4px; padding: 0 5px 6px }
   .animal { padding: 14px 1px 6px }
-  .refusal { top: -5px; left: -2px; max-width: calc(100% - 18px); padding: 1px 3px; font-size: .62rem; line-height: 1.1; white-space: normal }
   .cross { top: 0; right: 0 }
   .gate { flex-direction: column; align-items: stretch }
   .verdict { font-size: .82rem }
