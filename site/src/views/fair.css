@@ -38,8 +38,9 @@ h2 small { margin-left: 10px; font: .82rem var(--font-sans); color: var(--muted-
   transition: translate .15s, box-shadow .15s, opacity .2s;
 }
 
-.animal:hover { translate: 0 -2px; box-shadow: 0 4px 8px #5b3b1833 }
-.animal.chosen { border-color: #2f7a4d; background: #eff8e2; box-shadow: 0 0 0 2px #2f7a4d }
+/* The stall stays put, so the card doesn't jitter under a pointer that rests on its edge. */
+.stall:hover .animal { translate: 0 -2px; box-shadow: 0 4px 8px #5b3b1833 }
+.stall .animal.chosen { border-color: #2f7a4d; background: #eff8e2; box-shadow: 0 0 0 2px #2f7a4d }
 .refused .animal.chosen { border-color: var(--red); border-style: dashed; background: #fdeae3; box-shadow: none }
 .crossed-out .animal { opacity: .42; filter: grayscale(.8) }
 
