@@ -26,6 +26,7 @@ h1, h2, h3 { font-family: var(--font-heading); letter-spacing: 0 }
 .page { max-width: 1320px; margin: 0 auto; padding: 14px 24px 40px }
 .page > header { display: flex; flex-wrap: wrap; align-items: center; justify-content: space-between; gap: 8px 24px; margin-bottom: 14px }
 .page > .alert { margin: 0 0 14px }
+.bad-link { display: flex; align-items: center; justify-content: space-between; gap: 12px }
 .page h1 { font-size: 1.65rem; line-height: 1.15 }
 .page > main { display: grid; grid-template-columns: minmax(0, 5fr) minmax(0, 6fr); gap: 28px; align-items: start }
 

@@ -3,6 +3,7 @@ import widgets/tooltips
 import ./notes
 import ./play
 import ./rules/game { Game }
+import ./sharing
 import ./views/fair { Fair }
 import ./views/finale { Finale }
 import ./views/guide { Guide }
@@ -52,6 +53,12 @@ view Page() {
         "Your saved game couldn't be read. If you play on from here, it will be put aside."
       </p>
     }
+    if sharing.request == :mangled {
+      <div class="alert warning bad-link" role="alert">
+        <span>"That link doesn't name a litter."</span>
+        <button class="small" on.click={sharing.drop_request()}>"Dismiss"</button>
+      </div>
+    }
     <main>
       <Tree game={game}/>
       <div class="panel" class.leading={game.stage != :choosing}>
@@ -64,6 +71,9 @@ view Page() {
     </main>
     if @is_starting_over {
       <NewLitter game={game} on.close={@is_starting_over = false}/>
+    }
+    if sharing.request is :litter(puzzle) {
+      <NewLitter key={puzzle} game={game} linked={puzzle} on.close={sharing.drop_request()}/>
     }
     if @is_reading_guide { <Guide on.close={@is_reading_guide = false}/> }
     <tooltips.Tooltips/>

@@ -3,13 +3,15 @@ import widgets/dialog { Dialog }
 import ../play
 import ../rules/game { Game, PuzzleNumber, max_number }
 import ../rules/levels { Level }
+import ../rules/links { Puzzle }
 
-pub view NewLitter(game: Game, on.close) {
+// With a `linked` litter there's nothing to fill in.
+pub view NewLitter(game: Game, linked: Puzzle? = none, on.close) {
   // Only the form's own `start` replaces the game.
   claim never uses play.start except [start]
 
-  var level = suggested_level(game)
-  var number: PuzzleNumber? = 1 + Random.below(max_number)
+  var level = linked?.level else suggested_level(game)
+  var number: PuzzleNumber? = linked?.number else (1 + Random.below(max_number))
 
   fn start() {
     if play.start(@level, @number else return) { on.close() }
@@ -18,32 +20,11 @@ pub view NewLitter(game: Game, on.close) {
   <Dialog aria-label="A new litter" on.close={on.close()}>
     <form on.submit={start()}>
       <h2>"A new litter"</h2>
-      <fieldset>
-        <legend class="sr-only">"Breed"</legend>
-        for choice in Level.all {
-          <label class="level">
-            <input
-              type="radio"
-              name="level"
-              aria-label={choice.title}
-              checked={@level == choice}
-              on.change={@level = choice}
-            />
-            <span>
-              <b>{choice.title}</b>
-              "{choice.adds}."
-              <small>"{choice.gene_count} genes, {choice.visits} fairs"</small>
-            </span>
-          </label>
-        }
-      </fieldset>
-      <label>
-        "Litter number"
-        <input inputmode="numeric" aria-label="Litter number" value={edit @number}/>
-        <small>
-          "From 1 to {max_number}. A friend who enters the same one meets the same litter."
-        </small>
-      </label>
+      if linked is some(puzzle) {
+        <p>"This link leads to " <b>"{puzzle.level.title}, litter {puzzle.number}"</b> "."</p>
+      } else {
+        <Fields level={edit @level} number={edit @number}/>
+      }
       if game.has_been_played() {
         <p class="alert warning">
           if game.stage == :finished {
@@ -58,10 +39,43 @@ pub view NewLitter(game: Game, on.close) {
         <button type="button" autofocus={game.has_been_played()} on.click={on.close()}>
           "Cancel"
         </button>
-        <button class="primary" disabled={@number is none}>"Meet the kits"</button>
+        <button
+          class="primary"
+          autofocus={linked is not none and not game.has_been_played()}
+          disabled={@number is none}
+        >
+          "Meet the kits"
+        </button>
       </footer>
     </form>
   </Dialog>
+}
+
+view Fields(edit level: Level, edit number: PuzzleNumber?) {
+  <fieldset>
+    <legend class="sr-only">"Breed"</legend>
+    for choice in Level.all {
+      <label class="level">
+        <input
+          type="radio"
+          name="level"
+          aria-label={choice.title}
+          checked={@level == choice}
+          on.change={@level = choice}
+        />
+        <span>
+          <b>{choice.title}</b>
+          "{choice.adds}."
+          <small>"{choice.gene_count} genes, {choice.visits} fairs"</small>
+        </span>
+      </label>
+    }
+  </fieldset>
+  <label>
+    "Litter number"
+    <input inputmode="numeric" aria-label="Litter number" value={edit @number}/>
+    <small>"From 1 to {max_number}. A friend who enters the same one meets the same litter."</small>
+  </label>
 }
 
 // After a finished game, that's the next harder one.
