@@ -33,6 +33,10 @@ h1, h2, h3 { font-family: var(--font-heading); letter-spacing: 0 }
 .page > header button { border: 1px solid var(--edge); background: var(--card) }
 .puzzle { margin-right: 6px; font: italic 1rem var(--font-heading); color: var(--muted-foreground) }
 
+/* In the usual corner, a toast would cover "Propose this pair". */
+.toasts { --toasts-inset: auto 0 1rem; width: fit-content; margin-inline: auto }
+.toast, .toast button { background: var(--foreground); color: var(--card) }
+
 .panel { align-self: stretch; align-content: start; display: grid; grid-template-columns: minmax(0, 1fr); gap: 12px }
 
 @media (max-width: 940px) {

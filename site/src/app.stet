@@ -1,15 +1,20 @@
 import icons { Icon }
+import widgets/toasts
 import widgets/tooltips
 import ./notes
 import ./play
 import ./rules/game { Game }
+import ./rules/links { Puzzle }
 import ./sharing
+import ./views/copy_link { BrowserCopier, Copier, CopyLink }
 import ./views/fair { Fair }
 import ./views/finale { Finale }
 import ./views/guide { Guide }
 import ./views/new_litter { NewLitter }
 import ./views/paddock { Paddock }
 import ./views/tree { Tree }
+
+with Copier = BrowserCopier {}
 
 // Whatever a handler or a task does, it changes the saved game only by a move, or by a new litter.
 // Apart from that, it saves only crosses and pencil marks.
@@ -41,11 +46,18 @@ view Page() {
         <p>"Yesterlings live backward. You meet the kits first, and then find their parents."</p>
       </hgroup>
       <div class="row">
-        <span class="puzzle">"{game.level.title}, litter {game.number}"</span>
-        <button on.click={@is_reading_guide = true}>
-          <Icon name={icons.book_open}/>"Field guide"
-        </button>
-        <button on.click={@is_starting_over = true}><Icon name={icons.sprout}/>"New litter"</button>
+        <div class="row">
+          <span class="puzzle">"{game.level.title}, litter {game.number}"</span>
+          <CopyLink puzzle={Puzzle { level: game.level, number: game.number }}/>
+        </div>
+        <div class="row">
+          <button on.click={@is_reading_guide = true}>
+            <Icon name={icons.book_open}/>"Field guide"
+          </button>
+          <button on.click={@is_starting_over = true}>
+            <Icon name={icons.sprout}/>"New litter"
+          </button>
+        </div>
       </div>
     </header>
     if play.is_save_unreadable {
@@ -76,6 +88,7 @@ view Page() {
       <NewLitter key={puzzle} game={game} linked={puzzle} on.close={sharing.drop_request()}/>
     }
     if @is_reading_guide { <Guide on.close={@is_reading_guide = false}/> }
+    <toasts.ToastList/>
     <tooltips.Tooltips/>
   </div>
 }

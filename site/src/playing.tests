@@ -145,6 +145,10 @@ pub fn saved_game(tab: BrowserTab) -> Game {
   json.decode<Game>(tab.stored(:local, "game") else panic("nothing was saved"))
 }
 
+pub fn all_saved(tab: BrowserTab) -> List<(Text, Text?)> {
+  tab.stored_keys(:local).map(key => (key, tab.stored(:local, key)))
+}
+
 // What each of these beads is drawn as. One that's split lists its colors.
 pub fn drawn_beads(tab: BrowserTab, selectors: [Str]) -> List<Text> {
   selectors.map(bead => {

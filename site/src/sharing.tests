@@ -1,6 +1,6 @@
 import json
 import test_tabs { BrowserTab, css, open_tab, wait }
-import ./playing { choose, marks, names, pencil, propose, saved_game, tend }
+import ./playing { all_saved, choose, marks, names, pencil, propose, saved_game, tend }
 import ./rules/game { Game }
 import ./rules/levels { Level }
 import ./rules/walkthrough { moments }
@@ -17,10 +17,6 @@ fn follow(link: Str, browser: Str = "tab") -> BrowserTab {
 }
 
 fn heading(tab: BrowserTab) -> Text { tab.texts(css(".puzzle")).join(" ") }
-
-fn all_saved(tab: BrowserTab) -> List<(Text, Text?)> {
-  tab.stored_keys(:local).map(key => (key, tab.stored(:local, key)))
-}
 
 test "a link leads to its litter's first fair in one press, with nothing to fill in" {
   set_time_limit(2m)
