@@ -10,10 +10,23 @@ pub data Puzzle { level: Level, number: PuzzleNumber }
 pub type Request = plain | mangled | litter(Puzzle)
 
 // The address without its query or its fragment.
-pub fn page_of(address: Str) -> Str { address.cut('#').0.cut('?').0 }
+pub fn page_of(address: Str) -> Str {
+  claim address.starts_with(result) and not result.has('?') and not result.has('#')
+  claim result.size == address.size or address[result.size] is '?' | '#'
+
+  address.cut('#').0.cut('?').0
+}
 
 pub fn link_to(puzzle: Puzzle, address: Str) -> Text {
   "{page_of(address)}?level={puzzle.level.name}&litter={puzzle.number}"
+}
+
+// A link tells nothing of what was in the address after its path.
+pub proof fn a_link_drops_the_rest(puzzle: Puzzle, page: Str, address: Str) {
+  require not page.has('?') and not page.has('#')
+  require address.starts_with(page) and (address == page or address[page.size] is '?' | '#')
+
+  claim link_to(puzzle, address) == "{page}?level={puzzle.level.name}&litter={puzzle.number}"
 }
 
 pub fn request_in(address: Str) -> Request {
@@ -21,6 +34,20 @@ pub fn request_in(address: Str) -> Request {
 }
 
 fn request_of(params: [url.Param]) -> Request {
+  claim (result == :plain)
+    == every param in params { param.name != "level" and param.name != "litter" }
+
+  // Parameters name a litter just when they give its level once, and its number once.
+  claim every puzzle: Puzzle {
+    (result == :litter(puzzle))
+      == (params.count(param => param.name == "level") == 1
+        and params.count(param => param.name == "litter") == 1
+        and every param in params {
+          (param.name != "level" or param.value.lower_ascii() == puzzle.level.name)
+            and (param.name != "litter" or param.value.parse_digits(10) == puzzle.number)
+        })
+  }
+
   levels = params.filter(param => param.name == "level")
   numbers = params.filter(param => param.name == "litter")
   if levels.is_empty() and numbers.is_empty() { return :plain }

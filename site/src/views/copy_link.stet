@@ -26,6 +26,10 @@ pub view CopyLink(puzzle: Puzzle) {
   action copy_link() {
     restart if running
 
+    // Copying saves nothing, so it's no move, new litter, cross or mark.
+    claim never uses Storage.set
+    claim before toasts.show(_) { Copier.write returned :copied }
+
     link = links.link_to(puzzle, window.origin + router.url)
     if await Copier.write(link) is :copied { toasts.show("Link copied.") } else { @refused = link }
   }
