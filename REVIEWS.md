@@ -43,3 +43,52 @@ Each of these was seen in Chromium. None breaks SPEC.md, the ticket or README.md
   with no clipboard API, both where the browser can still copy and where it can't.
 
 Other browsers weren't tried, and nor were the gaps that README.md lists as settled by the owner.
+
+## 2027-01-09, a second review, at 1f198a7
+
+**No bug found.** The program hasn't changed since the review above, so its six points stand.
+
+### For the owner to decide
+
+None of these breaks SPEC.md, the ticket or README.md. All but the fourth were seen in Chromium.
+
+1. **A pair can lose the ribbon to a rule that's never put in words.** On Mountain 5, accept Opal and
+   Gus, and then Rue and Hob. The third fair says "The father has to be the founders' grandson", and
+   both founders are lop. Wren and Digby are refused: "Digby would be the founders' grandson, and
+   would have to be perky. The founders can't hand that down." But a lop couple can have a perky
+   grandson, through a son and his perky mate, and then this pair would fit. The game has already
+   fixed that the line runs through a daughter. Only the tree's dotted line shows that, by ending at
+   the left one of two "?" circles. The refusal, the field guide and a phone's panel of founders
+   don't say it. In one playing of each of Mountain 1 to 3000, 371 games had such a pair.
+2. **A browser that crashes loses the last moves, with no notice.** Start Moor 54, wait 7 seconds,
+   accept Edie and Tam, and do both chores. With Chromium killed 1, 8 or 30 seconds later, the game
+   reopened at the first fair. Nothing was lost after 70 seconds, or on an ordinary quit.
+3. **Enter twice on the second chore skips its finding.** On Mountain 99999, accept Olive and Ivo,
+   bathe them, and press Enter twice on "Part their wool". The focus has moved to "Tuck them in", so
+   the paddock is gone for good, even with the presses 80 ms apart. The tree's beads keep the finding.
+4. **The right pair tend to look the most ordinary.** Pick from each pen the animal that shares the
+   most looks with its neighbors, without reading the kits. That wins 21% of the Mountain's first
+   fairs and 15% of the Moor's, where a guess wins 6%, and 24% of the Meadow's, against 11%.
+5. **The prompt can hide the keyboard's focus.** At 1024 by 600, propose Clover and Osric on Mountain
+   99999, and tab along the does. Holly, Olive and Poppy take the focus behind the refusal.
+6. **Two display settings cost a little.** On a phone 390 pixels wide with a default font of 24
+   pixels, "Propose this pair" runs 31 pixels off the side once a pair is chosen. It fits at 20. With
+   forced colors, as in a high contrast theme, the beads' gold rings don't show.
+
+### What was tried
+
+- The opening of all 299,997 litters, through the rules alone, against a separate model of heredity.
+  Each had its spotted, horned and curly kit, from one to four right pairs, and no repeated name or
+  twins in a pen. No stall is favored, and no deal took over 0.2 seconds.
+- 45 whole games of the page that `stet release` writes. The model agreed with 570 penciled squares
+  and their odds, the beads and captions of 180 album pages, and 537 sentences that trace a trait.
+- The album's timing and buttons, also while another tab replaces the game and finishes a new one.
+- 740 random clicks, taps and keys in two tabs, which always agreed on the tree, crosses and marks.
+- A whole visit by keyboard, 25 odd entries for the litter number in three locales, a dark theme, a
+  phone on its side, a processor six times slower, and two presses of "Tuck them in".
+- Each of the eight old saves, played to its album.
+- Three gaps that the owner has settled, which are as README.md says. Of two pairs accepted in the
+  same millisecond, both tabs end up with one. A hand-edited save can mark a right pair as refused,
+  with no reason given. A debt that was found through the founders gets the founders' reason.
+
+Other browsers and a real screen reader weren't tried.
