@@ -130,11 +130,11 @@ test "the founders are repeated when their ears can rule out a great-granddaught
   playing.tend(tab)
   propose(tab, "Zinnia", "Rowan")
   expect tab.texts(css(".objection")) == [
-    "Ears: Zinnia would be the founders' great-granddaughter, and would have to be pure lop. "
-      + "The founders can't hand that down.",
+    "Ears: Zinnia would be the founders' great-granddaughter (their daughter's son's daughter), "
+      + "and would have to be pure lop. The founders can't hand that down.",
   ]
   expect tab.texts(css(".founders p"))
-    == ["The mother has to be the founders' great-granddaughter."]
+    == ["The mother has to be the founders' great-granddaughter (their daughter's son's daughter)."]
 }
 
 test "on a phone, a new fair arrives with the bucks' beads in view, clear of the prompt" {
