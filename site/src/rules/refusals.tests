@@ -79,10 +79,18 @@ fn mismatches(kit: Told, page: Page, gene: Gene) -> List<Text> {
   sentences
 }
 
-fn blame_of_the_founders(pages: [Page], at: Size) -> Text {
+fn blame_of_the_founders(pages: [Page], at: Size, gene: Gene) -> Text {
   line = pages[at].line
   child = if line == :doe { "daughter" } else { "son" }
   kin = ["", "grand", "great-grand", "great-great-grand"][pages.size - 2 - at]
+  way = match "{kin}{child}" {
+    _ if gene != :ears => ""
+    "grandson" => " (their daughter's son)"
+    "granddaughter" => " (their son's daughter)"
+    "great-granddaughter" => " (their daughter's son's daughter)"
+    else => ""
+  }
+
   owed = model.possible(pages[..=at], at, line)
   (top, seconds) = (owed[0].top, owed.map(beads => beads.second))
   needed = if seconds == ["y"] or (seconds.size > 1 and seconds.has(top)) {
@@ -93,7 +101,7 @@ fn blame_of_the_founders(pages: [Page], at: Size) -> Text {
     Beads { top, second: either(seconds) }.described()
   }
 
-  "{pages[at].parent(line).name} would be the founders' {kin}{child}, "
+  "{pages[at].parent(line).name} would be the founders' {kin}{child}{way}, "
     + "and would have to be {needed}. The founders can't hand that down."
 }
 
@@ -130,7 +138,7 @@ fn clashes(kits: [Told], page: Page) -> List<Text> {
 // Every sentence that would be a true reason why this gene rules out the parents of page `at`.
 fn true_reasons(album: [Generation], at: Size, gene: Gene) -> List<Text> {
   pages = model.pages(album, gene)
-  if model.is_explained(pages[..=at]) { return [blame_of_the_founders(pages, at)] }
+  if model.is_explained(pages[..=at]) { return [blame_of_the_founders(pages, at, gene)] }
 
   page = pages[at]
   kits = kits_told(album, at, gene)
@@ -192,7 +200,7 @@ test "the model's check meets every kind of reason" {
   for words_of_a_kind in [
     "her mother has to", "her father has to", "his mother has to", "his father has to",
     "Neither of these two can", "descendants a hidden", "-eared, so", "is pure", "but not both",
-    "founders' son", "founders' granddaughter",
+    "founders' son", "founders' granddaughter,", "(their ",
   ] {
     expect said.any(sentence => sentence.contains(words_of_a_kind))
   }
