@@ -71,6 +71,13 @@ pub fn heir(album: [Generation], at: Int) -> Card? {
   (try generation.parents).of(generation.line)
 }
 
+// The sex of each heir, from the one in generation `at` up to the founders' own child.
+pub fn descent(album: [Generation], at: Size) -> List<Sex> {
+  require at < album.size
+
+  album[at..album.size - 1].map(generation => generation.line)
+}
+
 // The album as it would be with these parents in generation `at`.
 pub fn with_parents(album: [Generation], at: Size, parents: Parents) -> List<Generation> {
   claim result == album.with_item_at(at, Generation { ..album[at], parents })

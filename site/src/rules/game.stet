@@ -105,6 +105,9 @@ pub fn Game.new(level: Level, number: PuzzleNumber) -> Game {
   claim result.level == level and result.number == number
   claim result.stage == :choosing and result.visits.size == 1
 
+  // The line alternates between does and bucks, as the field guide says.
+  claim every at in 1..result.album.size { result.album[at].line != result.album[at - 1].line }
+
   // The founders' genes are all on their papers, so breeding the pedigree afresh can't change them.
   claim result.album[level.visits].parents is some(founders)
     and founders.mother.hides_nothing()

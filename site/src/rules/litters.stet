@@ -22,6 +22,7 @@ pub fn blank_album(level: Level, founder_names: Names, edit rng: Rng) -> List<Ge
     generation.litter.is_empty() and (generation.parents is none) == (at < level.visits)
   }
 
+  claim every at in 1..result.size { result[at].line != result[at - 1].line }
   claim every generation in result { generation.is_dealt_for(level) }
   claim result[level.visits].parents is some(met)
     and met.mother.hides_nothing()

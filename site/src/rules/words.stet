@@ -1,6 +1,8 @@
 // Puts genes, debts and objections into sentences.
+import ./album { descent }
 import ./cards { Card, Clue }
 import ./debts { Copies, Debt }
+import ./game { Game }
 import ./genes { Allele, Gene, Sex }
 import ./objections { Kit, Objection }
 import ./squares { Look, Odds }
@@ -74,8 +76,8 @@ pub fn objection(found: Objection) -> Text {
       "{told[..told.size - 1].join(", ")}, and {told[told.size - 1]}. This pair could have {limit}. "
         + "Each parent has only two copies to share out."
     }
-    :founders(heir, needs, distance) => {
-      "{heir.name} would be the founders' {kin(heir.sex, distance)}, "
+    :founders(heir, needs, line) => {
+      "{heir.name} would be the founders' {descendant(line, gene == :ears)}, "
         + "and would have to be {needed(needs)}. The founders can't hand that down."
     }
   }
@@ -102,8 +104,19 @@ pub fn generation(at: Int, founders_at: Int) -> Text {
   if at == 0 { "The parents" } else { "The {"great-".repeat(at - 1)}grandparents" }
 }
 
-pub fn heir_rule(line: Sex, distance: Int) -> Text {
-  "The {parent(line)} has to be the founders' {kin(line, distance)}."
+// What this visit's heir has to be to the founders.
+pub fn heir_rule(game: Game) -> Text {
+  line = descent(game.album, game.at())
+  do_ears_count = game.level.uses(:ears) and game.can_founders_object()
+  "The {parent(line[0])} has to be the founders' {descendant(line, do_ears_count)}."
+}
+
+// Which ears can reach an heir depends on the sex of everyone in between, so where ears count, this
+// spells the line out, as in "grandson (their daughter's son)".
+fn descendant(line: [Sex], do_ears_count: Bool) -> Text {
+  named = kin(line[0], line.size)
+  if not do_ears_count or line.size == 1 { return named }
+  "{named} (their {line.reversed().map(sex => kin(sex, 1)).join("'s ")})"
 }
 
 // What an animal is to its ancestors, this many generations up.

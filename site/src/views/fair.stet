@@ -39,7 +39,7 @@ pub view Fair(game: Game) {
 // they're near enough to rule anyone out.
 view Founders(game: Game) {
   <aside class="founders" aria-label="The founders">
-    <p>{words.heir_rule(game.album[game.at()].line, game.level.visits - game.at())}</p>
+    <p>{words.heir_rule(game)}</p>
     for sex in Sex.all {
       if readings.parent(game, game.level.visits, sex) is some(founder) {
         <div><b>{founder.card.name}</b><Beads subject={founder}/></div>

@@ -9,7 +9,7 @@ ol { margin: 12px 0; padding-left: 1.3em; line-height: 1.45 }
 .gold { box-shadow: 0 0 0 2px var(--gold) }
 .red { box-shadow: 0 0 0 2px var(--red) }
 
-.tool { margin-bottom: 12px; font-size: .88rem; line-height: 1.35 }
+.tool, .line { margin-bottom: 12px; font-size: .88rem; line-height: 1.35 }
 
 section { display: grid; grid-template-columns: 2.1fr repeat(4, minmax(0, 1fr)); align-items: center; gap: 4px 14px; margin: 0; padding: 8px 0; border-top: 1px solid var(--edge) }
 section p { font-size: .88rem; line-height: 1.35 }

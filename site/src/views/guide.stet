@@ -38,6 +38,14 @@ pub view Guide(on.close) {
       "Once each has just one, you get the odds. Whether the kits fit is for you to say."
     </p>
     for gene in Gene.all { <Plate gene={gene}/> }
+    <p class="line">
+      <b>"The line. "</b>
+      "On its way down from the founders, the family line alternates between does and bucks. "
+      "That matters for ears, since a father gives his copy to every daughter and to no son. "
+      "The founders' grandson is their daughter's son, so he has one of her copies. "
+      "Their granddaughter is their son's daughter, so she has his, which came from the founding doe. "
+      "Their great-granddaughter is their daughter's son's daughter, so she has that grandson's."
+    </p>
   </Dialog>
 }
 

@@ -133,6 +133,5 @@ fn kit_positions(game: Game, at: Size) -> List<Int> {
 }
 
 fn whereabouts(game: Game, at: Size) -> Text {
-  if at > game.at() { return "Not met yet." }
-  words.heir_rule(game.album[at].line, game.level.visits - at)
+  if at > game.at() { "Not met yet." } else { words.heir_rule(game) }
 }
