@@ -1,0 +1,44 @@
+// Pressing a chore twice, by finger or by key.
+import test_tabs { BrowserTab, css, wait }
+import ../playing { propose, saved_game, start }
+
+with test_tabs
+
+fn open_phone(width: Int, height: Int) -> BrowserTab {
+  tab = test_tabs.open_blank_tab()
+  tab.add_touch_screen()
+  tab.resize(width, height)
+  tab.visit("/")
+  tab
+}
+
+// Taps the middle of a button, and then the same spot on the screen, whatever is there by then.
+fn tap_twice(tab: BrowserTab, label: Str) {
+  button = tab.bounding_box(label)
+  for _ in 0..2 {
+    page = tab.bounding_box(css(".page"))
+    (x, y) = (button.x + button.width / 2.0, button.y + button.height / 2.0)
+    tab.finger_down(css(".page"), x - page.x, y - page.y)
+    tab.finger_up()
+    wait(500ms)
+  }
+}
+
+test "on a phone, tapping a chore again does nothing, and all that follows is on the screen" {
+  set_time_limit(2m)
+  (level, number, doe, buck) =
+    each(("Mountain", 99_999, "Olive", "Ivo"), ("Moor", 54, "Edie", "Tam"))
+  tab = open_phone(390, 844)
+  start(tab, level, number)
+  propose(tab, doe, buck)
+  wait(1s)
+  tap_twice(tab, "Bathe them")
+  expect saved_game(tab).visit().chores == [:spots]
+
+  tap_twice(tab, "Part their wool")
+  expect saved_game(tab).visit().chores == [:spots, :coat]
+  expect tab.texts(css(".findings b")) == ["Spots", "Coat"] and tab.is_visible(css(".onward"))
+  for box in tab.bounding_boxes(css(".findings p, .onward")) {
+    expect box.y >= 0.0 and box.y + box.height <= 844.0
+  }
+}
