@@ -1,6 +1,11 @@
 // Pressing a chore twice, by finger or by key.
+import json
+import random
 import test_tabs { BrowserTab, css, wait }
 import ../playing { propose, saved_game, start }
+import ../rules/game { Game, max_number }
+import ../rules/levels { Level }
+import ../rules/walkthrough { play_visit, right_picks }
 
 with test_tabs
 
@@ -40,5 +45,33 @@ test "on a phone, tapping a chore again does nothing, and all that follows is on
   expect tab.texts(css(".findings b")) == ["Spots", "Coat"] and tab.is_visible(css(".onward"))
   for box in tab.bounding_boxes(css(".findings p, .onward")) {
     expect box.y >= 0.0 and box.y + box.height <= 844.0
+  }
+}
+
+// A run takes seconds, so its game, its scrolling and its chores come from a few seeds.
+test "in any window and at any visit, no chore moves the buttons on the screen" {
+  set_time_limit(2m)
+  (width, height) = each((320, 568), (390, 844), (844, 390), (768, 1024), (960, 600), (1280, 800))
+  var rng = random.new(width + each(0..3))
+  var game = Game(Level.all[rng.below(3)], 1 + rng.below(max_number))
+  for _ in 0..rng.below(game.level.visits) { play_visit(edit game) }
+  game.propose(right_picks(game)[0])
+
+  tab = open_phone(width, height)
+  tab.store(:local, "game", json.encode(game))
+  tab.scroll_by(css(".scene"), 0.0, F64(rng.below(300)))
+  for _ in 0..2 {
+    open = tab.count(css(".chore:not(.done)"))
+    chore = css(".chore:nth-child({1 + rng.below(open)} of :not(.done))")
+
+    // A chore also takes away the notice about a damaged save.
+    if rng.chance(0.3) { tab.store(:local, "game", "damaged") }
+    tab.hover(chore)
+    wait(500ms)
+    buttons = tab.bounding_boxes(css(".chore"))
+    tab.tap(chore)
+    wait(500ms)
+    expect tab.count(css(".chore:not(.done)")) == open - 1
+    expect tab.bounding_boxes(css(".chore")) == buttons
   }
 }
