@@ -75,3 +75,16 @@ test "in any window and at any visit, no chore moves the buttons on the screen" 
     expect tab.bounding_boxes(css(".chore")) == buttons
   }
 }
+
+test "Enter twice on the second chore leaves its finding, and Tab goes on to tucking them in" {
+  tab = test_tabs.open_tab("/")
+  start(tab, "Mountain", 99_999)
+  propose(tab, "Olive", "Ivo")
+  tab.click("Bathe them")
+  tab.press_in("Part their wool", "enter")
+  tab.press("enter")
+  expect tab.is_visible("Olive is ink, hiding rust, as you knew.")
+  tab.press("tab")
+  tab.press("enter")
+  expect tab.is_visible("Visit 2 of 4")
+}
