@@ -88,3 +88,31 @@ test "Enter twice on the second chore leaves its finding, and Tab goes on to tuc
   tab.press("enter")
   expect tab.is_visible("Visit 2 of 4")
 }
+
+test "whichever chores are done by key, the focus stays, and pressing or holding it does no more" {
+  set_time_limit(2m)
+  (level, key) = (each(Level.all), each("enter", "space"))
+  var game = Game(level, 1)
+  game.propose(right_picks(game)[0])
+
+  tab = test_tabs.open_tab("/")
+  count = level.gene_count - 1
+  first = each(0..count)
+  for step in 1..count {
+    tab.store(:local, "game", json.encode(game))
+    for done, place in [first, (first + step) % count] {
+      chore = css(".chore:nth-child({place + 1})")
+      tab.press_in(chore, key)
+      tended = saved_game(tab)
+      expect tended.visit().chores.size == done + 1
+
+      tab.key_down(key)
+      for _ in 0..2 { tab.key_repeat(key) }
+      tab.key_up(key)
+      expect saved_game(tab) == tended and tab.is_focused(chore)
+    }
+
+    tab.press("tab")
+    expect tab.is_focused(css(".onward"))
+  }
+}
