@@ -60,23 +60,23 @@ view Page() {
         </div>
       </div>
     </header>
-    if play.is_save_unreadable {
-      <p class="alert warning" role="alert">
-        "Your saved game couldn't be read. If you play on from here, it will be put aside."
-      </p>
-    }
+    if game.stage != :tending { <SaveNotice/> }
     if sharing.request == :mangled {
       <div class="alert warning bad-link" role="alert">
         <span>"That link doesn't name a litter."</span>
         <button class="small" on.click={sharing.drop_request()}>"Dismiss"</button>
       </div>
     }
-    <main>
+    <main class.tending={game.stage == :tending}>
       <Tree game={game}/>
       <div class="panel" class.leading={game.stage != :choosing}>
         match game.stage {
           :choosing => <Fair game={game}/>
-          :tending => <Paddock game={game}/>
+          :tending => {
+            <Paddock game={game}/>
+            // A chore takes this away, which would move the buttons if it stood above them.
+            <SaveNotice/>
+          }
           :finished => <Finale game={game} on.another={@is_starting_over = true}/>
         }
       </div>
@@ -91,4 +91,12 @@ view Page() {
     <toasts.ToastList/>
     <tooltips.Tooltips/>
   </div>
+}
+
+view SaveNotice() {
+  if play.is_save_unreadable {
+    <p class="alert warning" role="alert">
+      "Your saved game couldn't be read. If you play on from here, it will be put aside."
+    </p>
+  }
 }

@@ -143,6 +143,7 @@ pub fn propose() {
   if @current.stage == :tending {
     clear_fair()
     Window.focus("stage")
+    Window.scroll_into_view("work")
   }
 }
 

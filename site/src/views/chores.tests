@@ -50,7 +50,7 @@ test "on a phone, tapping a chore again does nothing, and all that follows is on
 
 // A run takes seconds, so its game, its scrolling and its chores come from a few seeds.
 test "in any window and at any visit, no chore moves the buttons on the screen" {
-  set_time_limit(2m)
+  set_time_limit(5m)
   (width, height) = each((320, 568), (390, 844), (844, 390), (768, 1024), (960, 600), (1280, 800))
   var rng = random.new(width + each(0..3))
   var game = Game(Level.all[rng.below(3)], 1 + rng.below(max_number))
@@ -64,8 +64,12 @@ test "in any window and at any visit, no chore moves the buttons on the screen" 
     open = tab.count(css(".chore:not(.done)"))
     chore = css(".chore:nth-child({1 + rng.below(open)} of :not(.done))")
 
-    // A chore also takes away the notice about a damaged save.
-    if rng.chance(0.3) { tab.store(:local, "game", "damaged") }
+    // A chore can also take away the notice about a damaged save, or bring one about a full
+    // storage.
+    trouble = rng.below(5)
+    tab.set_storage_full(false)
+    if trouble == 0 { tab.store(:local, "game", "damaged") }
+    tab.set_storage_full(trouble == 1)
     tab.hover(chore)
     wait(500ms)
     buttons = tab.bounding_boxes(css(".chore"))

@@ -20,11 +20,11 @@ pub view Paddock(game: Game) {
       <p class="season">"{season.name}, and they're {age.name}"</p>
       for subject in @pair key subject.card.name { <Creature card={subject.card} age={age}/> }
     </div>
-    <div class="work">
+    <div id="work" class="work">
       <h2 id="stage" tabindex="-1">
         "{@pair[0].card.name} and {@pair[1].card.name} fit the family"
       </h2>
-      <p class="lead">{lead(game)}</p>
+      <p class="lead" data-longest={lead(game, 0)}><span>{lead(game, chores.size)}</span></p>
       <div class="chores">
         for gene in game.level.genes() if not gene.blends() { <Chore game={game} gene={gene}/> }
       </div>
@@ -32,7 +32,7 @@ pub view Paddock(game: Game) {
         for gene in chores { <Findings pair={@pair} gene={gene}/> }
       </div>
       if chores.size == chores_per_visit {
-        <button class="primary onward" autofocus on.click={play.tuck_in()}>
+        <button class="primary onward" on.click={play.tuck_in()}>
           <Icon name={icons.rewind}/>
           if game.visits.size == game.level.visits {
             "Tuck them in, and meet the founders"
@@ -45,12 +45,14 @@ pub view Paddock(game: Game) {
   </section>
 }
 
+// Once both are done, Tab passes over the chores, and goes straight on to "Tuck them in".
 view Chore(game: Game, gene: Gene) {
   <button
     class="chore"
     class.done={game.visit().chores.has(gene)}
     aria-label={chore_name(gene)}
     aria-disabled={not game.can_tend(gene)}
+    tabindex={if game.visit().chores.size == chores_per_visit { -1 } else { 0 }}
     on.click={play.tend(gene)}
   >
     <Icon name={chore_icon(gene)}/>
@@ -90,11 +92,11 @@ table chore_icon(gene: Gene) -> icons.Drawing {
   :ears            => icons.music
 }
 
-fn lead(game: Game) -> Text {
+fn lead(game: Game, chores_done: Size) -> Text {
   line = game.album[game.at()].line
   parents = game.album[game.at()].parents else panic("there is no pair to tend")
   heir = parents.of(line).name
-  match chores_per_visit - game.visit().chores.size {
+  match chores_per_visit - chores_done {
     0 => "They're newborn. {heir} was born into this family, and takes every hidden debt back to the next parents."
     1 => "They're growing younger. There's time for one more chore."
     else => "There's time for two chores before they're newborn. Each uncovers what they must be hiding in one gene, and {heir}'s parents will owe it, whether you look or not."
