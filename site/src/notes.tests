@@ -16,7 +16,7 @@ test "crosses come back after a reload, until the litter is started again" {
   tab.reload()
   expect crossed(tab) == "Ada Elm" and tab.stored(:local, "game") is none
   tab.click("New litter")
-  expect tab.count(css("dialog")) == 1 and tab.count(css("dialog .warning")) == 0
+  expect tab.texts(css("dialog .warning")) == ["This erases your crosses and pencil marks."]
   tab.click("Cancel")
 
   choose(tab, "Ada")

@@ -59,7 +59,7 @@ test "a wrong guess lasts until a chore settles it, and leaves no trace on the g
   tab.reload()
   expect marks(tab, ".pen") == ["Holly spotted"] and tab.stored(:local, "game") is none
   tab.click("New litter")
-  expect tab.count(css("dialog")) == 1 and tab.count(css("dialog .warning")) == 0
+  expect tab.texts(css("dialog .warning")) == ["This erases your crosses and pencil marks."]
   tab.click("Cancel")
 
   propose(tab, "Holly", "Bram")
