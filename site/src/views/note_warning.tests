@@ -61,3 +61,46 @@ test "a dialog that slept through another tab's cross warns before it erases tha
   sleeper.press("enter")
   expect notes(sleeper) == ["Elm"]
 }
+
+// What one tab does to the notes, and how another, which opens a dialog, stands to that.
+type Deed = cross | mark | remove_the_last | restart_and_cross | restart_and_mark
+type Timing = heard_before | missed_before | heard_after | missed_after
+
+fn carry_out(tab: BrowserTab, deed: Deed) {
+  if deed is :restart_and_cross | :restart_and_mark { playing.start(tab, "Meadow", 161) }
+  match deed {
+    :cross | :restart_and_cross => tab.click("Cross out Bess")
+    :mark | :restart_and_mark => pencil(tab, "Ada", :horns, "horned")
+    :remove_the_last => choose(tab, "Elm")
+  }
+}
+
+test "whatever a tab has heard or missed, its press erases notes only under the warning" {
+  set_time_limit(5m)
+  (deed, timing, is_linked) = (each(Deed.all), each(Timing.all), each(true, false))
+  (tab, other) = two_browsers()
+  if deed == :remove_the_last { other.click("Cross out Elm") }
+  playing.pass_on(tab, other, true)
+  carry_out(other, deed)
+  at_stake = notes(other)
+
+  is_before = timing is :heard_before | :missed_before
+  is_heard = timing is :heard_before | :heard_after
+  if is_before { playing.pass_on(tab, other, is_heard) }
+  if is_linked { tab.visit("/?level=moor&litter=54") } else { tab.click("New litter") }
+  if not is_before { playing.pass_on(tab, other, is_heard) }
+
+  // A tab that has missed the start of a game only learns of that at its press.
+  if is_heard or (is_before and deed is :cross | :mark | :remove_the_last) {
+    expect warnings(tab).is_empty() == at_stake.is_empty()
+  }
+
+  if not at_stake.is_empty() {
+    if warnings(tab).is_empty() { tab.click("Meet the kits") }
+    expect warnings(tab) == [erases] and tab.is_focused("Cancel")
+    expect ["crosses", "marks"].all(key => tab.stored(:local, key) == other.stored(:local, key))
+  }
+
+  tab.click("Meet the kits")
+  expect tab.count(css("dialog")) == 0 and notes(tab) == []
+}
