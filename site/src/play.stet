@@ -66,6 +66,24 @@ pub live pick: Pick? = if @doe is some(doe) and @buck is some(buck) {
 
 pub live is_refused = @pick is some(pick) and @current.visit().refused.has(pick)
 
+// What starting a litter would throw away, of which the player has to be warned.
+pub type Loss = notes | game | album
+
+pub live at_stake: Loss? = if @current.has_been_played() {
+  if @current.stage == :finished { :album } else { :game }
+} else if @current.visit().fair.does.any(has_note) or @current.visit().fair.bucks.any(has_note) {
+  :notes
+} else {
+  none
+}
+
+// Whether an animal in the pens shows a cross or a mark.
+fn has_note(card: Card) -> Bool {
+  subject = Subject.of(card, @current.level)
+  (@open_fair is some(fair) and notes.crosses.has(fair, card.name))
+    or @current.level.genes().any(gene => column(subject, gene).mark is not none)
+}
+
 pub fn chosen(sex: Sex) -> Size? {
   if sex == :doe { @doe } else { @buck }
 }
@@ -170,9 +188,14 @@ fn make(move: Move) {
   if is_first { notes.begin_play(GameId { ..@game_id, is_played: false }) }
 }
 
-// Like a move, this only catches up a tab that has missed a save. Then it returns false.
+// Like a move, this only catches up a tab that has missed a save, or notes that it should have warned
+// of. Then it returns false.
 pub fn start(level: Level, number: PuzzleNumber) -> Bool {
-  (seen, id) = (copy @current, Random.below(game_ids))
+  (seen, warned_of, id) = (copy @current, copy @at_stake, Random.below(game_ids))
+  @saved.read_again()
+  notes.read_again()
+  if @at_stake is not none and @at_stake != warned_of { return false }
+
   is_started = @saved.change(save => {
     if save.game.value != seen { return false }
     save = Save { game: Flat(Game(level, number)), id }

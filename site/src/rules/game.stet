@@ -126,7 +126,7 @@ pub fn Game.at(self) -> Size { @visits.size - 1 }
 
 pub fn Game.visit(self) -> read Visit { @visits[@at()] }
 
-// Whether starting over would lose anything.
+// Whether starting over would lose a move.
 pub fn Game.has_been_played(self) -> Bool {
   // No other move can come before a pair has been refused or accepted.
   claim result == any at, visit in @visits {

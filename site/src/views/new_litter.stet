@@ -1,6 +1,7 @@
 // The dialog that starts another puzzle.
 import widgets/dialog { Dialog }
-import ../play
+import ../notes
+import ../play { Loss }
 import ../rules/game { Game, PuzzleNumber, max_number }
 import ../rules/levels { Level }
 import ../rules/links { Puzzle }
@@ -12,6 +13,9 @@ pub view NewLitter(game: Game, linked: Puzzle? = none, on.close) {
 
   var level = linked?.level else suggested_level(game)
   var number: PuzzleNumber? = linked?.number else (1 + Random.below(max_number))
+
+  // This tab may have missed a note that was made in another.
+  task look_for_notes { notes.read_again() }
 
   fn start() {
     if play.start(@level, @number else return) { on.close() }
@@ -25,23 +29,15 @@ pub view NewLitter(game: Game, linked: Puzzle? = none, on.close) {
       } else {
         <Fields level={edit @level} number={edit @number}/>
       }
-      if game.has_been_played() {
-        <p class="alert warning">
-          if game.stage == :finished {
-            "This replaces your finished album."
-          } else {
-            "This replaces the game that you're playing."
-          }
-        </p>
-      }
+      if play.at_stake is some(loss) { <p class="alert warning">{warning_of(loss)}</p> }
       <footer>
         // In any of the fields, a second press of Enter would replace the game.
-        <button type="button" autofocus={game.has_been_played()} on.click={on.close()}>
+        <button type="button" autofocus={play.at_stake is not none} on.click={on.close()}>
           "Cancel"
         </button>
         <button
           class="primary"
-          autofocus={linked is not none and not game.has_been_played()}
+          autofocus={linked is not none and play.at_stake is none}
           disabled={@number is none}
         >
           "Meet the kits"
@@ -49,6 +45,12 @@ pub view NewLitter(game: Game, linked: Puzzle? = none, on.close) {
       </footer>
     </form>
   </Dialog>
+}
+
+table warning_of(loss: Loss) -> Str {
+  :notes => "This erases your crosses and pencil marks."
+  :game  => "This replaces the game that you're playing."
+  :album => "This replaces your finished album."
 }
 
 view Fields(edit level: Level, edit number: PuzzleNumber?) {
