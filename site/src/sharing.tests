@@ -44,6 +44,13 @@ test "a link still works with capitals, in another order and with a mail program
   expect names(other, ".tree") == ["Bess", "Finn", "Effie", "Nettle", "Vetch", "Holly"]
 }
 
+test "a link's own words can be in capitals too" {
+  tab = follow(each("/?LEVEL=MOOR&LITTER=54", "/?Litter=54&Level=moor"))
+  expect heading(tab) == "Moor, litter 54" and names(tab, ".framed") == ["Fern", "Basil"]
+  tab.click("Copy link")
+  expect tab.copied() is some(link) and link.ends_with("/?level=moor&litter=54")
+}
+
 test "a link gives the same game as entering its level and number" {
   set_time_limit(2m)
   (level, number) = (each(Level.all), each(1, 161, 99_999))
@@ -64,6 +71,10 @@ test "a bad link says so, and the first puzzle plays as usual" {
     "level=moor&litter=5x",
     "level=moor&litter=",
     "level=moor&litter=54&litter=3",
+    "LEVEL=moor",
+    "level=moor&litter=54&LITTER=3",
+    "level=moor&litter=54.",
+    "level=moor&amp;litter=54",
   )
   tab = open_tab("/?{query}")
   expect tab.is_visible(notice) and heading(tab) == "Meadow, litter 161"

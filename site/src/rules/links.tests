@@ -20,7 +20,7 @@ test "a link survives capitals, another order, escapes and additions" {
     "/?litter=54&level=mOoR",
     "/?from=mail&level=moor&from=chat&litter=54&",
     "/?level=moor&litter=54#litter=3",
-    "/?sublevel=meadow&level=moor&litters=3&litter=54&Level=marsh",
+    "/?sublevel=meadow&level=moor&litters=3&litter=54",
     "/?next=/a?level=meadow&level=moor&litter=54",
     "/?note=100%&bad=%ff&odd=|[]&level=moor&litter=54",
     "/?%6cevel=m%6for&litter=%35%34",
@@ -69,11 +69,19 @@ test "a level or a number that's missing, wrong or given twice names no litter" 
     "level=moor&level=moor",
     "level=moor&level=moor&litter=54",
     "level=marsh&litter=54&level=moor",
+    "level=moor&litter=54&Level=marsh",
   )
   expect request_in("/?{query}") == :mangled
 }
 
 test "an address with neither asks for nothing" {
-  address = each("/", "/?", "/?from=mail", "/?levels=2&x=litter", "/#?level=moor&litter=54")
+  address = each(
+    "/",
+    "/?",
+    "/?from=mail",
+    "/?levels=2&x=litter",
+    "/#?level=moor&litter=54",
+    "/?level%3Dmoor%26litter%3D54",
+  )
   expect request_in(address) == :plain
 }
