@@ -34,17 +34,20 @@ pub fn request_in(address: Str) -> Request {
 }
 
 fn request_of(params: [url.Param]) -> Request {
-  claim (result == :plain)
-    == every param in params { param.name != "level" and param.name != "litter" }
+  claim (result == :plain) == every param in params {
+    param.name.lower_ascii() != "level" and param.name.lower_ascii() != "litter"
+  }
 
-  // Parameters name a litter just when they give its level once, and its number once.
+  // Parameters name a litter just when they give its level once, and its number once. The
+  // words can be in any capitals.
   claim every puzzle: Puzzle {
     (result == :litter(puzzle))
-      == (params.count(param => param.name == "level") == 1
-        and params.count(param => param.name == "litter") == 1
+      == (params.count(param => param.name.lower_ascii() == "level") == 1
+        and params.count(param => param.name.lower_ascii() == "litter") == 1
         and every param in params {
-          (param.name != "level" or param.value.lower_ascii() == puzzle.level.name)
-            and (param.name != "litter" or param.value.parse_digits(10) == puzzle.number)
+          (param.name.lower_ascii() != "level" or param.value.lower_ascii() == puzzle.level.name)
+            and (param.name.lower_ascii() != "litter"
+              or param.value.parse_digits(10) == puzzle.number)
         })
   }
 
