@@ -51,8 +51,8 @@ fn request_of(params: [url.Param]) -> Request {
         })
   }
 
-  levels = params.filter(param => param.name == "level")
-  numbers = params.filter(param => param.name == "litter")
+  levels = params.filter(param => param.name.lower_ascii() == "level")
+  numbers = params.filter(param => param.name.lower_ascii() == "litter")
   if levels.is_empty() and numbers.is_empty() { return :plain }
   if levels.size != 1 or numbers.size != 1 { return :mangled }
   :litter(puzzle_named(levels[0].value, numbers[0].value) else return :mangled)
