@@ -188,8 +188,8 @@ fn make(move: Move) {
   if is_first { notes.begin_play(GameId { ..@game_id, is_played: false }) }
 }
 
-// Like a move, this only catches up a tab that has missed a save, or notes that it should have warned
-// of. Then it returns false.
+// Like a move, this only catches up a tab that has missed a save. It does the same if the tab has
+// missed a note, and so gave no warning. Then it returns false.
 pub fn start(level: Level, number: PuzzleNumber) -> Bool {
   (seen, warned_of, id) = (copy @current, copy @at_stake, Random.below(game_ids))
   @saved.read_again()
