@@ -194,3 +194,15 @@ test "a tab that's open when its save is damaged plays on from what it shows" wi
   tab.reload()
   expect tab.is_visible("Meadow, litter 52") and tab.count(css(".finding")) == 4
 }
+
+test "in the paddock, the notice stands below, until a chore puts the save aside" with test_tabs {
+  tab = test_tabs.open_tab("/")
+  propose(tab, "Holly", "Bram")
+  tab.store(:local, "game", "damaged")
+  expect tab.texts(css(".alert")) == [apology]
+  paddock = tab.bounding_box(css(".paddock"))
+  expect tab.bounding_box(css(".alert")).y >= paddock.y + paddock.height
+
+  tab.click("Bathe them")
+  expect tab.count(css(".alert")) == 0 and tab.stored(:local, "game.unread") == "damaged"
+}

@@ -201,3 +201,39 @@ test "a tab that can't save isn't taken to be behind, and saves it all once it c
   tab.click("Rub their brows")
   expect saved_game(tab).level == :moor and saved_game(tab).visit().chores == [:spots, :horns]
 }
+
+test "a cross and a mark are saved without the game, and another browser can read them" {
+  crosses = `{"fair":{"level":"meadow","number":161,"visit":0},"names":["Elm"]}`
+  marks = `{"game":{"level":"meadow","number":161,"is_played":false},`
+    + `"marks":[{"name":"Holly","gene":"spots","allele":"plain"}]}`
+
+  tab = open_tab("/")
+  tab.click("Cross out Elm")
+  playing.pencil(tab, "Holly", :spots, "plain")
+  expect tab.stored(:local, "game") is none
+  expect tab.stored(:local, "crosses") == crosses and tab.stored(:local, "marks") == marks
+
+  other = open_tab("/", browser: "other")
+  other.store(:local, "crosses", crosses)
+  other.store(:local, "marks", marks)
+  other.reload()
+  expect names(other, ".crossed-out") == ["Elm"] and playing.marks(other, ".pen") == ["Holly plain"]
+  propose(other, "Ada", "Bram")
+  other.reload()
+  expect names(other, ".crossed-out") == ["Elm"] and playing.marks(other, ".pen") == ["Holly plain"]
+}
+
+test "in a litter that was started, a cross and a mark are saved with its id" {
+  tab = open_tab("/")
+  playing.start(tab, "Meadow", 161)
+  id = json.parse(tab.stored(:local, "game") else panic("nothing was saved")).at("id").int()
+  tab.click("Cross out Elm")
+  playing.pencil(tab, "Holly", :spots, "plain")
+  propose(tab, "Ada", "Bram")
+
+  fair = json.fill(`{"game":?,"level":"meadow","number":161,"visit":0}`, id)
+  game = json.fill(`{"id":?,"level":"meadow","number":161,"is_played":true}`, id)
+  expect tab.stored(:local, "crosses") == `{"fair":` + fair + `,"names":["Elm"]}`
+  expect tab.stored(:local, "marks")
+    == `{"game":` + game + `,"marks":[{"name":"Holly","gene":"spots","allele":"plain"}]}`
+}

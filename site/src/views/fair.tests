@@ -185,3 +185,23 @@ test "a clash that needs the heir's hidden debt says what that is" {
   expect tab.texts(css(".objection"))
     == ["Coat: Cob is honey, and Tam is ink but owes his descendants a hidden snow. {not_both}"]
 }
+
+test "the prompt asks for a buck once a doe is chosen, and then about the pair" {
+  tab = open_tab("/")
+  choose(tab, "Holly")
+  expect tab.texts(css(".verdict p")) == ["Now pick a buck from the bottom row."]
+  choose(tab, "Bram")
+  expect tab.texts(css(".verdict p")) == ["Could Holly and Bram have had every kit?"]
+}
+
+test "each of the ledger's headings says how its gene is inherited" {
+  tab = open_tab("/")
+  playing.start(tab, "Mountain", 161)
+  expect tab.texts(css(".ledger h3 small")) == [
+    "Spotted hides plain",
+    "Hornless hides horned",
+    "One of each is wavy",
+    "Darker hides paler",
+    "Perky hides lop",
+  ]
+}

@@ -126,3 +126,36 @@ test "on each page of the largest album, the kits' beads in the tree are their p
 
   expect met == Set.of(names(tab, ".tree")) and met.size == 22
 }
+
+test "a Mountain album tells each page's story, traces a coat and an ear, and offers no harder level" {
+  set_time_limit(2m)
+  tab = open_tab("/")
+  playing.start(tab, "Mountain", 161)
+  for (doe, buck) in [("Bryony", "Dill"), ("Yarrow", "Linus"), ("Bess", "Jory"), ("Opal", "Gus")] {
+    propose(tab, doe, buck)
+    playing.tend(tab)
+  }
+
+  for _ in 0..2 { tab.click("Later page") }
+  expect tab.texts(css(".finale .caption p")) == [
+    "Jory grows up and meets Bess. They have Yarrow, Holly and Flint.",
+    "Yarrow is plain, though neither parent is.",
+  ]
+
+  for _ in 0..2 { tab.click("Later page") }
+  expect tab.texts(css(".finale .caption p"))[0]
+    == "Dill grows up and meets Bryony. "
+      + "They have Ivo, Tansy, Fern and Greta, just as you first saw them."
+
+  tab.click("honey")
+  expect tab.texts(css(".trail p")) == [
+    "Tansy had honey from Dill, who had it from Yarrow, who had it from Jory, "
+      + "who had it from Gus, who brought it into the family.",
+  ]
+  expect names(tab, ".traced") == ["Gus", "Jory", "Yarrow", "Dill", "Tansy"]
+  tab.click("lop-eared")
+  expect tab.texts(css(".trail p")) == ["Ivo had lop from Bryony, who brought it into the family."]
+
+  tab.click("Meet another litter")
+  expect tab.is_checked("Mountain")
+}

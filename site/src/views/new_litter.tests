@@ -96,3 +96,10 @@ test "the album offers a harder litter, and the next album starts from its first
   expect tab.is_visible("Page 1 of 5") and tab.is_visible("Pause")
   expect tab.count(css(".tree .place")) == 22
 }
+
+test "during a game, the dialog opens on that game's level" {
+  tab = open_tab("/")
+  playing.start(tab, "Moor", 3)
+  tab.click("New litter")
+  expect tab.is_checked("Moor")
+}

@@ -87,3 +87,21 @@ test "the paddock names the heir, on whichever side the line runs" {
   propose(tab, "Effie", "Colt")
   expect tab.has_text(css(".lead"), "Colt's parents will owe it")
 }
+
+// The style sheet draws the label's first letter as a capital.
+test "each chore turns the season back, and the paddock says how much time is left" {
+  tab = open_tab("/")
+  propose(tab, "Holly", "Bram")
+  expect tab.texts(css(".season")) == ["winter, and they're old"]
+
+  tab.click("Bathe them")
+  expect tab.texts(css(".season, .lead"))
+    == ["autumn, and they're grown", "They're growing younger. There's time for one more chore."]
+
+  tab.click("Rub their brows")
+  expect tab.texts(css(".season, .lead")) == [
+    "spring, and they're newborn",
+    "They're newborn. Holly was born into this family, "
+      + "and takes every hidden debt back to the next parents.",
+  ]
+}
