@@ -3,9 +3,10 @@
 // save.
 import storage
 import ./play
-import ./rules/crosses { Crosses, FairId }
+import ./rules/crosses { Crosses }
 import ./rules/genes { Allele, Gene }
-import ./rules/marks { GameId, Marks }
+import ./rules/ids { FairId, GameId }
+import ./rules/marks { Phase, Marks }
 
 live saved = storage.slot(
   "crosses",
@@ -25,11 +26,13 @@ pub fn set_cross(fair: FairId, name: Text, is_crossed: Bool) {
 
 pub fn clear() { @saved.set(Crosses()) }
 
-pub fn set_mark(game: GameId, name: Text, gene: Gene, allele: Allele?) {
-  @saved_marks.change(all => all.set(game, name, gene, allele))
+pub fn set_mark(phase: Phase, name: Text, gene: Gene, allele: Allele?) {
+  @saved_marks.change(all => all.set(phase, name, gene, allele))
 }
 
-pub fn begin_play(unplayed: GameId) { @saved_marks.change(all => all.begin_play(unplayed)) }
+pub fn carry_marks_past_first_move(game: GameId) {
+  @saved_marks.change(all => all.carry_past_first_move(game))
+}
 
 pub fn rub_out_all() { @saved_marks.set(Marks()) }
 

@@ -4,12 +4,12 @@ import json { Json }
 import storage
 import ./notes
 import ./rules/cards { Card }
-import ./rules/crosses { FairId }
 import ./rules/fairs { Fair, Pick }
 import ./rules/game { Game, Move, PuzzleNumber }
 import ./rules/genes { Allele, Gene, Sex }
+import ./rules/ids { FairId, GameId }
 import ./rules/levels { Level }
-import ./rules/marks { GameId }
+import ./rules/marks { Phase }
 import ./rules/pencil { Column }
 import ./rules/readings { Subject }
 
@@ -34,20 +34,12 @@ live saved = storage.slot(
 pub live current = @saved.value.game.value
 pub live is_save_unreadable = @saved.is_unreadable
 
-live game_id = GameId {
-  id: @saved.value.id,
-  level: @current.level,
-  number: @current.number,
-  is_played: @current.has_been_played(),
-}
+live game_id = GameId { id: @saved.value.id, level: @current.level, number: @current.number }
+
+live phase = Phase { game: Flat(@game_id), is_played: @current.has_been_played() }
 
 live open_fair: FairId? = if @current.stage == :choosing {
-  FairId {
-    game: @saved.value.id,
-    level: @current.level,
-    number: @current.number,
-    visit: @current.at(),
-  }
+  @game_id.fair(@current.at())
 } else {
   none
 }
@@ -128,7 +120,7 @@ pub fn toggle_cross(sex: Sex, place: Size) {
 }
 
 pub fn column(subject: Subject, gene: Gene) -> Column {
-  noted = notes.penciled.get(@game_id, subject.card.name, gene)
+  noted = notes.penciled.get(@phase, subject.card.name, gene)
   Column.of(@current, subject.card, subject.readings[Int(gene)], noted)
 }
 
@@ -140,13 +132,13 @@ pub fn pencil_in(card: Card, gene: Gene, guess: Allele?) {
   claim never uses start
 
   // If this tab has missed a save, the game may be another, or the bead may have been settled.
-  shown = copy @game_id
+  shown = copy @phase
   @saved.read_again()
-  if not @game_id.follows(shown) { return }
+  if not @phase.follows(shown) { return }
 
   offer = pencil.offer(@current, card, gene)
   is_on_offer = if guess is some(allele) { offer.has(allele) } else { not offer.is_empty() }
-  if is_on_offer { notes.set_mark(@game_id, card.name, gene, guess) }
+  if is_on_offer { notes.set_mark(@phase, card.name, gene, guess) }
 }
 
 fn name_at(sex: Sex, place: Size) -> Text { @current.visit().fair.pen(sex)[place].name }
@@ -185,7 +177,7 @@ fn make(move: Move) {
     not was_played and save.game.value.has_been_played()
   })
 
-  if is_first { notes.begin_play(GameId { ..@game_id, is_played: false }) }
+  if is_first { notes.carry_marks_past_first_move(@game_id) }
 }
 
 // Like a move, this only catches up a tab that has missed a save. It does the same if the tab has

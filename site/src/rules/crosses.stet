@@ -1,9 +1,6 @@
 // The animals that the player has crossed out. These are only the player's own notes.
 import json { Json }
-import ./levels { Level }
-
-// One fair of one game. The level and number tell apart those games that have no id.
-pub data FairId { game: Int?, level: Level, number: Int, visit: Size }
+import ./ids { FairId }
 
 // Only the latest fair's crosses are kept.
 pub type Crosses { fair: FairId? = none, names: List<Text> = [] }

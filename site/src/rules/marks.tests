@@ -1,5 +1,6 @@
-const fresh = GameId { id: none, level: :meadow, number: 161, is_played: false }
-const played = GameId { ..fresh, is_played: true }
+const first_puzzle = GameId { id: none, level: :meadow, number: 161 }
+const fresh = Phase { game: Flat(first_puzzle), is_played: false }
+const played = Phase { ..fresh, is_played: true }
 
 test "a mark can be changed or rubbed out, and leaves the others alone" {
   var marks = Marks()
@@ -8,14 +9,18 @@ test "a mark can be changed or rubbed out, and leaves the others alone" {
   marks.set(fresh, "Holly", :spots, :plain)
   marks.set(played, "Bram", :spots, none)
   expect marks.get(played, "Holly", :spots) == :plain and marks.get(played, "Bram", :spots) is none
-  expect marks.get(GameId { ..played, id: 7 }, "Holly", :spots) is none
+  expect marks.get(
+    Phase { ..played, game: Flat(GameId { ..first_puzzle, id: 7 }) },
+    "Holly",
+    :spots,
+  ) is none
 }
 
 test "a lost game's marks don't come back when its puzzle is played again" {
   var marks = Marks()
   marks.set(fresh, "Holly", :spots, :plain)
-  marks.begin_play(fresh)
+  marks.carry_past_first_move(first_puzzle)
   expect marks.get(played, "Holly", :spots) == :plain and marks.get(fresh, "Holly", :spots) is none
-  marks.begin_play(fresh)
+  marks.carry_past_first_move(first_puzzle)
   expect marks.get(played, "Holly", :spots) is none
 }
