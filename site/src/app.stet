@@ -6,6 +6,7 @@ import ./play
 import ./rules/game { Game }
 import ./rules/links { Puzzle }
 import ./sharing
+import ./starting
 import ./views/copy_link { BrowserCopier, Copier, CopyLink }
 import ./views/fair { Fair }
 import ./views/finale { Finale }
@@ -22,7 +23,7 @@ claim never uses Storage.set except [
   play.make,
   play.start,
   notes.set_cross,
-  notes.clear,
+  notes.clear_crosses,
   notes.set_mark,
 ]
 
@@ -31,8 +32,10 @@ claim never uses Game.propose except [Game.make]
 claim never uses Game.tend except [Game.make]
 claim never uses Game.tuck_in except [Game.make]
 
-// A game is only replaced from the dialog that asks for a new litter.
+// A game is only replaced from the dialog that asks for a new litter, and by the function that
+// checks what the player was warned of.
 claim never uses play.start except [NewLitter]
+claim never uses play.start except [starting.new_litter]
 
 view Page() {
   var is_starting_over = false

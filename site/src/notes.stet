@@ -2,29 +2,24 @@
 // this file's reach, so that no note can put another tab behind, and damaged ones can't spoil a
 // save.
 import storage
-import ./play
 import ./rules/crosses { Crosses }
 import ./rules/genes { Allele, Gene }
 import ./rules/ids { FairId, GameId }
-import ./rules/marks { Phase, Marks }
+import ./rules/marks { Marks, Phase }
 
-live saved = storage.slot(
-  "crosses",
-  Crosses(),
-  shows_notice: false,
-  on.outside_change: play.drop_old_choices(),
-)
-
+live saved_crosses = storage.slot("crosses", Crosses(), shows_notice: false)
 live saved_marks = storage.slot("marks", Marks(), shows_notice: false)
 
-pub live crosses = @saved.value
-pub live penciled = @saved_marks.value
+pub live crosses = @saved_crosses.value
+pub live marks = @saved_marks.value
 
 pub fn set_cross(fair: FairId, name: Text, is_crossed: Bool) {
-  @saved.change(all => if is_crossed { all.add(fair, name) } else { all.remove(fair, name) })
+  @saved_crosses.change(all => {
+    if is_crossed { all.add(fair, name) } else { all.remove(fair, name) }
+  })
 }
 
-pub fn clear() { @saved.set(Crosses()) }
+pub fn clear_crosses() { @saved_crosses.set(Crosses()) }
 
 pub fn set_mark(phase: Phase, name: Text, gene: Gene, allele: Allele?) {
   @saved_marks.change(all => all.set(phase, name, gene, allele))
@@ -34,9 +29,9 @@ pub fn carry_marks_past_first_move(game: GameId) {
   @saved_marks.change(all => all.carry_past_first_move(game))
 }
 
-pub fn rub_out_all() { @saved_marks.set(Marks()) }
+pub fn clear_marks() { @saved_marks.set(Marks()) }
 
 pub fn read_again() {
-  @saved.read_again()
+  @saved_crosses.read_again()
   @saved_marks.read_again()
 }

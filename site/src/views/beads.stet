@@ -2,7 +2,7 @@
 import icons { Icon }
 import math
 import widgets/menus
-import ../play
+import ../penciling
 import ../rules/cards { Card }
 import ../rules/genes { Allele }
 import ../rules/pencil { Column }
@@ -13,7 +13,7 @@ import ../rules/words
 pub view Beads(subject: Subject) {
   <span class="beads">
     for reading in subject.readings {
-      <GeneBeads card={subject.card} column={play.column(subject, reading.gene)}/>
+      <GeneBeads card={subject.card} column={penciling.column(subject, reading.gene)}/>
     }
   </span>
 }
@@ -75,13 +75,13 @@ pub view Pencil(card: Card, column: Column) {
       for allele in column.offer {
         <menus.RadioItem
           checked={column.mark == allele}
-          on.click={play.pencil_in(card, gene, allele)}
+          on.click={penciling.pencil_in(card, gene, allele)}
         >
           <span class="choice"><Bead allele={allele}/>{allele.name}</span>
         </menus.RadioItem>
       }
       if column.mark is not none {
-        <menus.MenuItem on.click={play.pencil_in(card, gene, none)}>
+        <menus.MenuItem on.click={penciling.pencil_in(card, gene, none)}>
           <span class="choice"><Icon name={icons.eraser}/>"Rub out"</span>
         </menus.MenuItem>
       }

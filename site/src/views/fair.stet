@@ -1,5 +1,7 @@
 // The traveling fair, where the player picks a doe and a buck.
 import icons { Icon }
+import ../choosing
+import ../crossing
 import ../play
 import ../rules/fairs { Pick }
 import ../rules/game { Game }
@@ -50,13 +52,13 @@ view Founders(game: Game) {
 
 view Stall(subject: Subject, place: Size) {
   (name, sex) = (subject.card.name, subject.card.sex)
-  is_crossed_out = play.is_crossed_out(sex, place)
-  is_chosen = play.chosen(sex) == place
-  partner = play.refused_with(sex, place)
+  is_crossed_out = crossing.is_crossed_out(name)
+  is_chosen = choosing.chosen(sex) == place
+  partner = choosing.refused_with(sex, place)
 
   <div class="stall" class.crossed-out={is_crossed_out} class.refused={partner is not none}>
     // The beads have buttons, so they can't be inside this one. Its clicks bubble up to the card.
-    <div class="animal" class.chosen={is_chosen} on.click={play.choose(sex, place)}>
+    <div class="animal" class.chosen={is_chosen} on.click={choosing.toggle(sex, place)}>
       <button class="plain choose" aria-pressed={is_chosen}>
         <span class="sr-only">"{name}, {sex.name}"</span>
         if partner is some(other) { " " <span class="refusal">"Refused with {other}"</span> }
@@ -68,7 +70,7 @@ view Stall(subject: Subject, place: Size) {
       aria-label="Cross out {name}"
       data-tip="Cross out, as a note to yourself"
       aria-pressed={is_crossed_out}
-      on.click={play.toggle_cross(sex, place)}
+      on.click={crossing.toggle(name)}
     >
       <Icon name={icons.x}/>
     </button>
@@ -77,11 +79,11 @@ view Stall(subject: Subject, place: Size) {
 
 // Where a pair is proposed, and where the player hears why it won't do.
 view Gate(game: Game) {
-  <footer class="gate" class.refused={play.is_refused}>
+  <footer class="gate" class.refused={choosing.is_refused}>
     <div class="verdict" role="status">
-      if play.pick is not some(pick) {
+      if choosing.pick is not some(pick) {
         <p>{prompt()}</p>
-      } else if play.is_refused {
+      } else if choosing.is_refused {
         <p><b>"{pair_names(game, pick)} can't be the parents."</b></p>
         for objection in game.objections_to(pick) key objection.gene {
           <p class="objection"><i>"{objection.gene.label}: "</i>{words.objection(objection)}</p>
@@ -91,11 +93,11 @@ view Gate(game: Game) {
       }
     </div>
     <div class="actions">
-      if play.pick is some(pick) { <Squares game={game} pick={pick}/> }
+      if choosing.pick is some(pick) { <Squares game={game} pick={pick}/> }
       <button
         class="primary"
-        aria-disabled={play.pick is none or play.is_refused}
-        on.click={play.propose()}
+        aria-disabled={choosing.pick is none or choosing.is_refused}
+        on.click={propose_pair()}
       >
         "Propose this pair"
       </button>
@@ -103,9 +105,17 @@ view Gate(game: Game) {
   </footer>
 }
 
+fn propose_pair() {
+  play.propose(choosing.pick else return)
+  if play.current.stage == :tending {
+    Window.focus("stage")
+    Window.scroll_into_view("work")
+  }
+}
+
 fn prompt() -> Text {
-  if play.doe is not none { return "Now pick a buck from the bottom row." }
-  if play.buck is not none { return "Now pick a doe from the top row." }
+  if choosing.doe is not none { return "Now pick a buck from the bottom row." }
+  if choosing.buck is not none { return "Now pick a doe from the top row." }
   "Pick a doe and a buck who can pay every debt. "
     + "At the fair, a “?” can be the same as the bead above it, or anything that bead hides."
 }

@@ -1,5 +1,5 @@
 // The debts that the next parents have to pay, with a column for each gene.
-import ../play
+import ../penciling
 import ../rules/debts { Debt }
 import ../rules/readings { Account, Subject }
 import ../rules/words
@@ -29,7 +29,7 @@ pub view Ledger(accounts: [Account], heir: Subject?) {
           if account.unchecked is some(name) and heir is some(kit) {
             <p class="unchecked">
               "You didn't check what {name} hides."
-              if play.column(kit, account.gene).mark is some(allele) {
+              if penciling.column(kit, account.gene).mark is some(allele) {
                 " You penciled {allele.name}."
               }
             </p>

@@ -1,10 +1,11 @@
 // The dialog that starts another puzzle.
 import widgets/dialog { Dialog }
 import ../notes
-import ../play { Loss }
+import ../play
 import ../rules/game { Game, PuzzleNumber, max_number }
 import ../rules/levels { Level }
 import ../rules/links { Puzzle }
+import ../starting { Loss }
 
 // With a `linked` litter there's nothing to fill in.
 pub view NewLitter(game: Game, linked: Puzzle? = none, on.close) {
@@ -18,7 +19,7 @@ pub view NewLitter(game: Game, linked: Puzzle? = none, on.close) {
   task look_for_notes { notes.read_again() }
 
   fn start() {
-    if play.start(@level, @number else return) { on.close() }
+    if starting.new_litter(@level, @number else return) { on.close() }
   }
 
   <Dialog aria-label="A new litter" on.close={on.close()}>
@@ -29,15 +30,15 @@ pub view NewLitter(game: Game, linked: Puzzle? = none, on.close) {
       } else {
         <Fields level={edit @level} number={edit @number}/>
       }
-      if play.at_stake is some(loss) { <p class="alert warning">{warning_of(loss)}</p> }
+      if starting.at_stake is some(loss) { <p class="alert warning">{warning_of(loss)}</p> }
       <footer>
         // In any of the fields, a second press of Enter would replace the game.
-        <button type="button" autofocus={play.at_stake is not none} on.click={on.close()}>
+        <button type="button" autofocus={starting.at_stake is not none} on.click={on.close()}>
           "Cancel"
         </button>
         <button
           class="primary"
-          autofocus={linked is not none and play.at_stake is none}
+          autofocus={linked is not none and starting.at_stake is none}
           disabled={@number is none}
         >
           "Meet the kits"

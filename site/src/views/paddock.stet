@@ -32,7 +32,7 @@ pub view Paddock(game: Game) {
         for gene in chores { <Findings pair={@pair} gene={gene}/> }
       </div>
       if chores.size == chores_per_visit {
-        <button class="primary onward" on.click={play.tuck_in()}>
+        <button class="primary onward" on.click={tuck_in()}>
           <Icon name={icons.rewind}/>
           if game.visits.size == game.level.visits {
             "Tuck them in, and meet the founders"
@@ -43,6 +43,12 @@ pub view Paddock(game: Game) {
       }
     </div>
   </section>
+}
+
+fn tuck_in() {
+  play.tuck_in()
+  Window.focus("stage")
+  if play.current.stage == :choosing { Window.scroll_into_view("fair") }
 }
 
 // Once both are done, Tab passes over the chores, and goes straight on to "Tuck them in".

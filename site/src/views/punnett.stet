@@ -2,7 +2,7 @@
 import icons { Icon }
 import widgets/dialog { Dialog }
 import widgets/tabs
-import ../play
+import ../penciling
 import ../rules/cards { Card }
 import ../rules/fairs { Pick }
 import ../rules/game { Game }
@@ -54,7 +54,7 @@ view Sheet(game: Game, pick: Pick, on.close) {
 }
 
 view Square(doe: Subject, buck: Subject, gene: Gene) {
-  (hers, his) = (play.column(doe, gene), play.column(buck, gene))
+  (hers, his) = (penciling.column(doe, gene), penciling.column(buck, gene))
   cells = squares.square(hers.guessed(), his.guessed())
   odds = squares.odds(cells)
 
@@ -110,7 +110,7 @@ view Kits(kits: [Subject], gene: Gene) {
     for kit in kits key kit.card.name {
       <div data-name={kit.card.name}>
         <Name card={kit.card}/>
-        <GeneBeads card={kit.card} column={play.column(kit, gene)}/>
+        <GeneBeads card={kit.card} column={penciling.column(kit, gene)}/>
       </div>
     }
   </aside>

@@ -1,5 +1,5 @@
 // The family tree, with the founders at the top. The player fills it in from the bottom.
-import ../play
+import ../choosing
 import ../playback
 import ../rules/game { Game }
 import ../rules/genes { Sex }
@@ -63,8 +63,8 @@ view Parent(game: Game, at: Size, sex: Sex) {
 
 // A parent's empty place, in which the player tries out an animal from the fair.
 view Vacancy(game: Game, sex: Sex) {
-  <div class="place vacancy" class.refused={play.is_refused}>
-    if play.chosen(sex) is some(place) {
+  <div class="place vacancy" class.refused={choosing.is_refused}>
+    if choosing.chosen(sex) is some(place) {
       <Portrait subject={Subject.of(game.visit().fair.pen(sex)[place], game.level)} age={:old}/>
     } else {
       <p><b>"?"</b>"The {words.parent(sex)} hasn't arrived yet"</p>
