@@ -39,9 +39,6 @@ h1, h2, h3 { font-family: var(--font-heading); letter-spacing: 0 }
 
 .panel { align-self: stretch; align-content: start; display: grid; grid-template-columns: minmax(0, 1fr); gap: 12px }
 
-/* Or the browser would hold the tree still as a finding appears above it, and so move the chores. */
-.page > main.tending { overflow-anchor: none }
-
 @media (max-width: 940px) {
   .page { padding: 12px 10px 32px }
   .page > main { grid-template-columns: minmax(0, 1fr); gap: 18px }

@@ -13,6 +13,7 @@ import ./views/finale { Finale }
 import ./views/guide { Guide }
 import ./views/new_litter { NewLitter }
 import ./views/paddock { Paddock }
+import ./views/save_notice { SaveNotice }
 import ./views/tree { Tree }
 
 with Copier = BrowserCopier {}
@@ -63,6 +64,7 @@ view Page() {
         </div>
       </div>
     </header>
+    // The paddock has its own place for this.
     if game.stage != :tending { <SaveNotice/> }
     if sharing.request == :mangled {
       <div class="alert warning bad-link" role="alert">
@@ -70,16 +72,12 @@ view Page() {
         <button class="small" on.click={sharing.drop_request()}>"Dismiss"</button>
       </div>
     }
-    <main class.tending={game.stage == :tending}>
+    <main>
       <Tree game={game}/>
       <div class="panel" class.leading={game.stage != :choosing}>
         match game.stage {
           :choosing => <Fair game={game}/>
-          :tending => {
-            <Paddock game={game}/>
-            // A chore takes this away, which would move the buttons if it stood above them.
-            <SaveNotice/>
-          }
+          :tending => <Paddock game={game}/>
           :finished => <Finale game={game} on.another={@is_starting_over = true}/>
         }
       </div>
@@ -94,12 +92,4 @@ view Page() {
     <toasts.ToastList/>
     <tooltips.Tooltips/>
   </div>
-}
-
-view SaveNotice() {
-  if play.is_save_unreadable {
-    <p class="alert warning" role="alert">
-      "Your saved game couldn't be read. If you play on from here, it will be put aside."
-    </p>
-  }
 }

@@ -10,6 +10,7 @@ import ../rules/readings { Subject }
 import ../rules/words
 import ./beads { Beads }
 import ./ledger { Ledger }
+import ./paddock
 import ./portrait { Portrait }
 import ./punnett { Squares }
 
@@ -107,10 +108,7 @@ view Gate(game: Game) {
 
 fn propose_pair() {
   play.propose(choosing.pick else return)
-  if play.current.stage == :tending {
-    Window.focus("stage")
-    Window.scroll_into_view("work")
-  }
+  if play.current.stage == :tending { paddock.arrive() }
 }
 
 fn prompt() -> Text {

@@ -5,14 +5,9 @@
 .season { position: absolute; top: 10px; left: 12px; margin: 0; padding: 2px 12px; border-radius: 20px; background: #fffcf4d9; font: italic 600 .95rem/1.5 var(--font-heading) }
 .season::first-letter { text-transform: uppercase }
 
-/* The scroll margin is room for what the chores will find, since the page holds still for them. */
-.work { display: grid; grid-template-columns: minmax(0, 1fr); gap: 10px; padding: 14px 18px 18px; scroll-margin-bottom: 11rem }
+.work { display: grid; gap: 10px; padding: 14px 18px 18px }
 h2 { margin: 0; font-size: 1.35rem; outline: none }
-
-/* The lead keeps the room of its longest wording, so that the chores stay put under a finger. */
-.lead { display: grid; min-height: 2.8em; margin: 0; line-height: 1.4 }
-.lead::after { content: attr(data-longest); visibility: hidden }
-.lead::after, .lead span { grid-area: 1 / 1 }
+.lead { min-height: 2.8em; margin: 0; line-height: 1.4 }
 
 .chores { display: grid; grid-template-columns: 1fr 1fr; gap: 8px }
 .chore { justify-content: start; gap: 12px; height: auto; padding: 8px 14px; border-color: var(--branch); background: #fbf3de; text-align: left; white-space: normal }
@@ -24,9 +19,30 @@ h2 { margin: 0; font-size: 1.35rem; outline: none }
 .finding, .if-so { color: var(--muted-foreground) }
 .finding.debt { color: #a52a20; font-weight: 600 }
 
-.onward { justify-self: end; padding-block: 4px; white-space: normal }
+.onward { justify-self: end; padding-block: 4px }
 
 @media (max-width: 520px) {
-  .work { padding: 12px; scroll-margin-bottom: 18rem }
+  .work { padding: 12px }
   .chore { gap: 8px; padding: 8px }
 }
+
+/* The rest holds the paddock still. The top of paddock.stet says why, and lists every part of that. */
+
+/* `arrive` scrolls this far past the chores, to leave room for what they will find. */
+.work { scroll-margin-bottom: 11rem }
+
+@media (max-width: 520px) {
+  .work { scroll-margin-bottom: 18rem }
+}
+
+/* Otherwise the browser would hold the tree still as a finding appears above it, and so move the chores. */
+:global(main):has(.paddock) { overflow-anchor: none }
+
+/* The lead's longest wording lies unseen behind the one that shows. */
+.lead { display: grid }
+.lead::after { content: attr(data-longest); visibility: hidden }
+.lead::after, .lead span { grid-area: 1 / 1 }
+
+/* "Tuck them in" wraps, and doesn't widen a narrow paddock. */
+.work { grid-template-columns: minmax(0, 1fr) }
+.onward { white-space: normal }

@@ -1,4 +1,12 @@
 // The paddock, where an accepted pair are tended as they grow younger.
+//
+// A chore can't be undone, so the paddock holds still, and a second press lands on the chore that's
+// already done. Each of these keeps it so, and is in this file or at the end of paddock.css.
+// - The page scrolls only as the pair arrive, and then leaves room for the findings.
+// - The browser isn't allowed to scroll by itself as the findings appear.
+// - The lead above the chores keeps the room of its longest wording.
+// - Whatever a chore adds or takes away is below the chores, even the notice about a damaged save.
+// - "Tuck them in" wraps, so it can't widen the paddock, and it never takes the focus.
 import icons { Icon }
 import ../play
 import ../rules/game { Game, chores_per_visit }
@@ -7,6 +15,21 @@ import ../rules/readings { Subject }
 import ../rules/words
 import ./creature { Age, Creature }
 import ./meadow { Meadow, Season }
+import ./save_notice { SaveNotice }
+
+// The fleece has no chore, since it can hide nothing.
+table Chore | gene: Gene | label: Str        | icon: icons.Drawing {
+  bathe     | :spots     | "Bathe them"      | icons.droplets
+  rub       | :horns     | "Rub their brows" | icons.hand
+  comb      | :coat      | "Part their wool" | icons.brush
+  whistle   | :ears      | "Whistle to them" | icons.music
+}
+
+// The fair calls this when a pair is accepted. A reload doesn't, so that moves nothing.
+pub fn arrive() {
+  Window.focus("stage")
+  Window.scroll_into_view("work")
+}
 
 pub view Paddock(game: Game) {
   live pair = Sex.all.filter_map(sex => readings.parent(game, game.at(), sex))
@@ -26,7 +49,9 @@ pub view Paddock(game: Game) {
       </h2>
       <p class="lead" data-longest={lead(game, 0)}><span>{lead(game, chores.size)}</span></p>
       <div class="chores">
-        for gene in game.level.genes() if not gene.blends() { <Chore game={game} gene={gene}/> }
+        for chore in Chore.all if game.level.uses(chore.gene) {
+          <ChoreButton game={game} chore={chore}/>
+        }
       </div>
       <div class="findings" role="status">
         for gene in chores { <Findings pair={@pair} gene={gene}/> }
@@ -43,8 +68,10 @@ pub view Paddock(game: Game) {
       }
     </div>
   </section>
+  <SaveNotice/>
 }
 
+// The next fair, or the album, takes the paddock's place and its focus.
 fn tuck_in() {
   play.tuck_in()
   Window.focus("stage")
@@ -52,17 +79,19 @@ fn tuck_in() {
 }
 
 // Once both are done, Tab passes over the chores, and goes straight on to "Tuck them in".
-view Chore(game: Game, gene: Gene) {
+view ChoreButton(game: Game, chore: Chore) {
+  gene = chore.gene
+
   <button
     class="chore"
     class.done={game.visit().chores.has(gene)}
-    aria-label={chore_name(gene)}
+    aria-label={chore.label}
     aria-disabled={not game.can_tend(gene)}
     tabindex={if game.visit().chores.size == chores_per_visit { -1 } else { 0 }}
     on.click={play.tend(gene)}
   >
-    <Icon name={chore_icon(gene)}/>
-    <span>{chore_name(gene)}<small>"Checks their {gene.name}"</small></span>
+    <Icon name={chore.icon}/>
+    <span>{chore.label}<small>"Checks their {gene.name}"</small></span>
   </button>
 }
 
@@ -82,20 +111,6 @@ view Findings(pair: [Subject], gene: Gene) {
       </span>
     }
   </p>
-}
-
-table chore_name(gene: Gene) -> Str {
-  :spots           => "Bathe them"
-  :horns           => "Rub their brows"
-  :fleece or :coat => "Part their wool"
-  :ears            => "Whistle to them"
-}
-
-table chore_icon(gene: Gene) -> icons.Drawing {
-  :spots           => icons.droplets
-  :horns           => icons.hand
-  :fleece or :coat => icons.brush
-  :ears            => icons.music
 }
 
 fn lead(game: Game, chores_done: Size) -> Text {
