@@ -9,7 +9,7 @@ import ./rules/readings { Subject }
 // One gene's beads, with the mark that shows on them.
 pub fn column(subject: Subject, gene: Gene) -> Column {
   noted = notes.marks.get(play.phase, subject.card.name, gene)
-  Column.of(play.current, subject.card, subject.readings[Int(gene)], noted)
+  Column.of(play.current, subject.card, subject.reading(gene), noted)
 }
 
 // Pencils a copy into a bead, or with none, rubs its mark out.

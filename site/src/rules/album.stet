@@ -11,6 +11,9 @@ pub data Parents { mother: Card, father: Card }
 // here, there are no parents and the litter is empty.
 pub data Generation { parents: Parents?, litter: List<Card>, line: Sex }
 
+// The sex of an heir and of each older one, up to the founders' own child.
+pub type Descent = List<Sex>
+
 // The real genes of every couple in an album, in the same order.
 pub type Pedigree = PerGene<List<Couple>>
 
@@ -71,8 +74,8 @@ pub fn heir(album: [Generation], at: Int) -> Card? {
   (try generation.parents).of(generation.line)
 }
 
-// The sex of each heir, from the one in generation `at` up to the founders' own child.
-pub fn descent(album: [Generation], at: Size) -> List<Sex> {
+// How the heir in generation `at` descends from the founders.
+pub fn descent_of(album: [Generation], at: Size) -> Descent {
   require at < album.size
 
   album[at..album.size - 1].map(generation => generation.line)

@@ -1,6 +1,6 @@
 // Why a pair can't be the parents. The solver decides that, and this file finds the simplest
 // reason.
-import ./album { Generation, Parents, descent, explains_youngest, heir }
+import ./album { Descent, Generation, Parents, descent_of, explains_youngest, heir }
 import ./cards { Card }
 import ./debts { Copies }
 import ./genes { Allele, Couple, Gene, Pair, Sex }
@@ -18,8 +18,8 @@ pub type Reason =
   | neither_has(kit: Kit, needs: List<Allele>)
   // They could have had each kit, but not these together. No fewer kits clash.
   | too_varied(kits: List<Kit>)
-  // The founders couldn't hand these copies down this line, which has each heir's sex, going up.
-  | founders(heir: Card, needs: Copies, line: List<Sex>)
+  // The founders couldn't hand these copies down to the heir, by way of this descent.
+  | founders(heir: Card, needs: Copies, descent: Descent)
 
 pub data Objection { gene: Gene, reason: Reason }
 
@@ -80,7 +80,7 @@ fn diagnose(album: [Generation], at: Size, gene: Gene) -> Reason {
 
   needs = Copies.owed(album, gene, at, generation.line)
   proof if is_in_view(album, at, gene) { blame_the_founders(needs, album, gene, at) }
-  :founders(parents.of(generation.line), needs, descent(album, at))
+  :founders(parents.of(generation.line), needs, descent_of(album, at))
 }
 
 // Each kit with the pairs that it could have. The heir comes last, and again with its hidden debt.

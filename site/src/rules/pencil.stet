@@ -83,5 +83,5 @@ pub fn offer(game: Game, card: Card, gene: Gene) -> List<Allele> {
     none => Subject.of(card, game.level)
   }
 
-  Column.of(game, card, subject.readings[Int(gene)], none).offer
+  Column.of(game, card, subject.reading(gene), none).offer
 }

@@ -16,6 +16,11 @@ pub data Reading { key gene: Gene, copies: Copies, source: Source }
 
 pub data Subject { card: Card, readings: List<Reading> }
 
+// A level's genes are the first few of all the genes, so a gene's number is its place.
+pub fn Subject.reading(self, gene: Gene) -> read Reading { @readings[Int(gene)] }
+
+pub fn Subject.copies(self, gene: Gene) -> read Copies { @reading(gene).copies }
+
 // Whether there's a column of beads for each of the level's genes, with the card's look on top.
 pub spec fn Subject.looks_like(self, card: Card, level: Level) -> Bool {
   @card == card and @readings.size == level.gene_count and every place, reading in @readings {
@@ -199,7 +204,7 @@ spec fn has_bead(copies: Copies, allele: Allele) -> Bool {
 }
 
 // The parent who is one of the waiting kits. The first litter has none.
-pub fn waiting_heir(game: Game) -> Subject? {
+fn waiting_heir(game: Game) -> Subject? {
   at = game.at()
   if at > 0 { parent(game, at - 1, game.album[at - 1].line) } else { none }
 }
@@ -214,9 +219,9 @@ pub fn was_tended(game: Game, at: Int, gene: Gene) -> Bool {
   game.visits.get(at) is some(visit) and visit.chores.has(gene)
 }
 
-// What the waiting litter is owed for one gene. If the heir wasn't tended for it and could be
-// hiding something, `unchecked` has its name.
-pub data Account { key gene: Gene, entries: List<Entry>, unchecked: Text? }
+// What the waiting litter is owed for one gene. The heir is `unchecked` if it wasn't tended for
+// that gene, and could be hiding something.
+pub data Account { key gene: Gene, entries: List<Entry>, unchecked: Subject? }
 
 pub fn accounts(game: Game) -> List<Account> {
   spec at_fair = game.visits.size - 1
@@ -256,9 +261,7 @@ pub fn accounts(game: Game) -> List<Account> {
   }
 
   at = game.at()
-  heir = waiting_heir(game)
-  var kits = litter(game, at)
-  if heir is some(subject) { kits.insert(0, subject) }
+  kits = waiting(game)
 
   prove every pedigree: Pedigree, gene: Gene {
     if game.stage != :finished and explains(pedigree, game.album) and game.level.uses(gene) {
@@ -271,17 +274,16 @@ pub fn accounts(game: Game) -> List<Account> {
       a_kits_debt_is_true(game, pedigree, gene, kit)
     }
 
-    if heir is some(subject) { an_heirs_debt_is_true(game, pedigree, gene, subject) }
+    if waiting_heir(game) is some(heir) { an_heirs_debt_is_true(game, pedigree, gene, heir) }
   }
 
   game.level.genes().map(gene => {
-    is_unchecked = heir is some(subject)
-      and subject.copies(gene).is_open()
-      and not was_tended(game, at - 1, gene)
+    // After the first fair, the first of the kits is the heir.
+    is_unchecked = at > 0 and kits[0].copies(gene).is_open() and not was_tended(game, at - 1, gene)
     Account {
       gene,
       entries: ledger_of(kits, gene),
-      unchecked: if is_unchecked { kits[0].card.name } else { none },
+      unchecked: if is_unchecked { kits[0] } else { none },
     }
   })
 }
@@ -296,6 +298,3 @@ fn ledger_of(kits: [Subject], gene: Gene) -> List<Entry> {
 
   debts.ledger(kits.map(kit => (kit.card.name, kit.copies(gene))))
 }
-
-// A level's genes are the first few of all the genes, so a gene's number is its place.
-pub fn Subject.copies(self, gene: Gene) -> read Copies { @readings[Int(gene)].copies }

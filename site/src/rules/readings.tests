@@ -31,7 +31,7 @@ test "every chore of a game says what's possible, and the tree and the ledger ke
     for gene in game.visit().chores {
       for sex in Sex.all {
         subject = parent(game, at, sex) else panic("there is no pair to tend")
-        is_debt = subject.readings[Int(gene)].source == :tending
+        is_debt = subject.reading(gene).source == :tending
         family = model.pages(game.album, gene)
         possible = model.possible(family, at, sex)
         expect words.finding(subject.card.name, subject.copies(gene), is_debt)
@@ -94,7 +94,7 @@ test "each fair's ledger words every kit's debt as the model does, and warns of 
       })
 
       expect lines.sorted() == kits.map(kit => "{kit.name}: {model_debt(kit.options)}").sorted()
-      expect account.unchecked == unchecked
+      expect account.unchecked?.card.name == unchecked
     }
 
     take_and_tend(edit game, choice)

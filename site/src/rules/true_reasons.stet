@@ -16,10 +16,10 @@ pub spec fn Objection.is_true_of(self, album: [Generation], at: Size) -> Bool {
       is_too_varied(parents, album, at, @gene)
         and are_fewest_to_clash(kits, parents, album, at, @gene)
     }
-    :founders(card, needs, sexes) => {
+    :founders(card, needs, descent) => {
       card == parents.of(album[at].line)
-        and sexes.size == album.size - 1 - at
-        and every step, sex in sexes { sex == album[at + step].line }
+        and descent.size == album.size - 1 - at
+        and every step, sex in descent { sex == album[at + step].line }
         and is_beyond_the_founders(needs, album, at, @gene)
     }
   }

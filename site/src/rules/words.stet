@@ -1,6 +1,6 @@
 // Puts genes, debts and objections into sentences.
-import ./album { descent }
-import ./cards { Card, Clue }
+import ./album { Descent, descent_of }
+import ./cards { Clue }
 import ./debts { Copies, Debt }
 import ./game { Game }
 import ./genes { Allele, Gene, Sex }
@@ -33,8 +33,6 @@ pub fn look(clue: Clue) -> Text? {
     }
   }
 }
-
-pub fn looks(card: Card) -> List<Text> { Gene.all.filter_map(gene => look(card.clues.at(gene))) }
 
 // Says in words what a gene's two beads show.
 pub fn copies(known: Copies) -> Text {
@@ -76,8 +74,8 @@ pub fn objection(found: Objection) -> Text {
       "{told[..told.size - 1].join(", ")}, and {told[told.size - 1]}. This pair could have {limit}. "
         + "Each parent has only two copies to share out."
     }
-    :founders(heir, needs, line) => {
-      "{heir.name} would be the founders' {descendant(line, gene == :ears)}, "
+    :founders(heir, needs, descent) => {
+      "{heir.name} would be the founders' {descendant(descent, gene == :ears)}, "
         + "and would have to be {needed(needs)}. The founders can't hand that down."
     }
   }
@@ -106,17 +104,17 @@ pub fn generation(at: Int, founders_at: Int) -> Text {
 
 // What this visit's heir has to be to the founders.
 pub fn heir_rule(game: Game) -> Text {
-  line = descent(game.album, game.at())
+  descent = descent_of(game.album, game.at())
   do_ears_count = game.level.uses(:ears) and game.can_founders_object()
-  "The {parent(line[0])} has to be the founders' {descendant(line, do_ears_count)}."
+  "The {parent(descent[0])} has to be the founders' {descendant(descent, do_ears_count)}."
 }
 
 // Which ears can reach an heir depends on the sex of everyone in between, so where ears count, this
-// spells the line out, as in "grandson (their daughter's son)".
-fn descendant(line: [Sex], do_ears_count: Bool) -> Text {
-  named = kin(line[0], line.size)
-  if not do_ears_count or line.size == 1 { return named }
-  "{named} (their {line.reversed().map(sex => kin(sex, 1)).join("'s ")})"
+// spells the descent out, as in "grandson (their daughter's son)".
+fn descendant(descent: Descent, do_ears_count: Bool) -> Text {
+  named = kin(descent[0], descent.size)
+  if not do_ears_count or descent.size == 1 { return named }
+  "{named} (their {descent.reversed().map(sex => kin(sex, 1)).join("'s ")})"
 }
 
 // What an animal is to its ancestors, this many generations up.

@@ -16,9 +16,8 @@ import ./punnett { Squares }
 
 pub view Fair(game: Game) {
   live accounts = readings.accounts(game)
-  live heir = readings.waiting_heir(game)
 
-  <Ledger accounts={@accounts} heir={@heir}/>
+  <Ledger accounts={@accounts}/>
   if game.can_founders_object() { <Founders game={game}/> }
   <section id="fair" class="fair" aria-label="The fair">
     <div class="awning">

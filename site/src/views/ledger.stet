@@ -1,11 +1,11 @@
 // The debts that the next parents have to pay, with a column for each gene.
 import ../penciling
 import ../rules/debts { Debt }
-import ../rules/readings { Account, Subject }
+import ../rules/readings { Account }
 import ../rules/words
 import ./beads { Bead, BeadOf }
 
-pub view Ledger(accounts: [Account], heir: Subject?) {
+pub view Ledger(accounts: [Account]) {
   <section class="ledger" aria-label="Debts">
     <h2>
       "What the kits are owed"
@@ -26,10 +26,10 @@ pub view Ledger(accounts: [Account], heir: Subject?) {
               </li>
             }
           </ul>
-          if account.unchecked is some(name) and heir is some(kit) {
+          if account.unchecked is some(heir) {
             <p class="unchecked">
-              "You didn't check what {name} hides."
-              if penciling.column(kit, account.gene).mark is some(allele) {
+              "You didn't check what {heir.card.name} hides."
+              if penciling.column(heir, account.gene).mark is some(allele) {
                 " You penciled {allele.name}."
               }
             </p>

@@ -9,6 +9,7 @@
 // - "Tuck them in" wraps, so it can't widen the paddock, and it never takes the focus.
 import icons { Icon }
 import ../play
+import ../rules/album
 import ../rules/game { Game, chores_per_visit }
 import ../rules/genes { Gene, Sex }
 import ../rules/readings { Subject }
@@ -99,7 +100,7 @@ view Findings(pair: [Subject], gene: Gene) {
   <p>
     <b>{gene.label}</b>
     for subject in pair key subject.card.name {
-      is_debt = subject.readings[Int(gene)].source == :tending
+      is_debt = subject.reading(gene).source == :tending
       <span>
         <span class="finding" class.debt={is_debt}>
           {words.finding(subject.card.name, subject.copies(gene), is_debt)}
@@ -114,12 +115,10 @@ view Findings(pair: [Subject], gene: Gene) {
 }
 
 fn lead(game: Game, chores_done: Size) -> Text {
-  line = game.album[game.at()].line
-  parents = game.album[game.at()].parents else panic("there is no pair to tend")
-  heir = parents.of(line).name
+  heir = album.heir(game.album, game.at()) else panic("there is no pair to tend")
   match chores_per_visit - chores_done {
-    0 => "They're newborn. {heir} was born into this family, and takes every hidden debt back to the next parents."
+    0 => "They're newborn. {heir.name} was born into this family, and takes every hidden debt back to the next parents."
     1 => "They're growing younger. There's time for one more chore."
-    else => "There's time for two chores before they're newborn. Each uncovers what they must be hiding in one gene, and {heir}'s parents will owe it, whether you look or not."
+    else => "There's time for two chores before they're newborn. Each uncovers what they must be hiding in one gene, and {heir.name}'s parents will owe it, whether you look or not."
   }
 }
