@@ -1,6 +1,6 @@
 import ./genes { Sex }
-import ./model { Animal, Page, all_beads }
-import ./walkthrough { all_picks, everyone, play_visit, right_picks }
+import ./model { some_founders_object }
+import ./walkthrough { all_picks, everyone, first_with_line, play_visit, right_picks }
 
 test "a game reaches the founders, and objects to just the pairs that it refuses" {
   for level in Level.all {
@@ -94,31 +94,14 @@ test "refusals and chores don't change which animals come next" {
   expect careful.album == hasty.album and careful.visit() == hasty.visit()
 }
 
-// Whether the model has any founders who couldn't hand some beads down to this visit's heir.
-fn some_founders_object(game: Game, gene: Gene) -> Bool {
-  anyone = Sex.all.map(sex => Animal { name: "Anyone", sex, options: all_beads(gene, sex) })
-  var family = game.album[game.at()..].map(generation => {
-    Page { mother: anyone[0], father: anyone[1], kits: [], line: generation.line }
-  })
-
-  (line, top) = (family[0].line, family.size - 1)
-  for mother in anyone[0].options {
-    for father in anyone[1].options {
-      (family[top].mother.options, family[top].father.options) = ([mother], [father])
-      if model.possible(family, 0, line) != all_beads(gene, line) { return true }
-    }
-  }
-
-  false
-}
-
 test "the founders count as near just when the model has some who could rule out an heir" {
   set_time_limit(2m)
-  (level, line) = (each(Level.all), each(Sex.all))
-  var game = Game(level, 1)
-  while game.album[0].line != line { game = Game(level, game.number + 1) }
+  level = each(Level.all)
+  var game = first_with_line(level, each(Sex.all))
   for _ in 0..level.visits {
-    expect game.can_founders_object() == level.genes().any(gene => some_founders_object(game, gene))
+    descent = model.descent_in(game.album, game.at())
+    expect game.can_founders_object()
+      == level.genes().any(gene => some_founders_object(descent, gene))
     play_visit(edit game)
   }
 }

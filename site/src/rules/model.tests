@@ -101,6 +101,27 @@ pub fn possible(family: [Page], at: Size, sex: Sex) -> List<Beads> {
   })
 }
 
+// The sex of the heir in generation `at`, and of each older one up to the founders' own child.
+pub fn descent_in(album: [Generation], at: Size) -> List<Sex> {
+  album[at..album.size - 1].map(generation => generation.line)
+}
+
+// The beads that each possible pair of founders could hand down to an heir of this descent.
+pub fn handed_down(descent: [Sex], gene: Gene) -> List<List<Beads>> {
+  anyone = Sex.all.map(sex => Animal { name: "Anyone", sex, options: all_beads(gene, sex) })
+  unmet = Page { mother: anyone[0], father: anyone[1], kits: [], line: :doe }
+  anyone[0].options.flat_map(mother => anyone[1].options.map(father => {
+    var founders = copy unmet
+    (founders.mother.options, founders.father.options) = ([mother], [father])
+    possible(descent.map(line => Page { ..unmet, line }) + [founders], 0, descent[0])
+  }))
+}
+
+// Whether there are any founders who couldn't hand some beads down to an heir of this descent.
+pub fn some_founders_object(descent: [Sex], gene: Gene) -> Bool {
+  handed_down(descent, gene).any(beads => beads != all_beads(gene, descent[0]))
+}
+
 // Joins copies as in "ink, rust or honey".
 pub fn either(copies: [Text]) -> Text {
   var text = ""

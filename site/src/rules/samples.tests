@@ -28,7 +28,7 @@ pub fn card(name: Str, sex: Sex, words: Str) -> Card {
 pub fn doe(name: Str, words: Str) -> Card { card(name, :doe, words) }
 pub fn buck(name: Str, words: Str) -> Card { card(name, :buck, words) }
 
-fn allele(name: Str) -> Allele {
+pub fn allele(name: Str) -> Allele {
   Allele.from_name(name) else panic("no allele is called {name}")
 }
 

@@ -1,5 +1,6 @@
 import ./genes { Gene }
 import ./model { either }
+import ./samples { allele }
 import ./words
 
 // Every way that an animal's beads can be drawn: one on top, and any choice of those it can hide.
@@ -16,10 +17,6 @@ fn drawings(gene: Gene, sex: Sex) -> List<List<model.Beads>> {
 
 fn copies(options: [model.Beads]) -> Copies {
   Copies { stronger: allele(options[0].top), weaker: options.map(beads => allele(beads.second)) }
-}
-
-fn allele(name: Str) -> Allele {
-  Allele.from_name(name) else panic("no allele is called {name}")
 }
 
 fn guide_order(gene: Gene) -> List<Text> {

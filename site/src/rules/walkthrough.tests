@@ -2,7 +2,15 @@
 import ./cards { Card }
 import ./fairs { Pick }
 import ./game { Game, Move }
-import ./genes { Gene }
+import ./genes { Gene, Sex }
+import ./levels { Level }
+
+// The level's first game in which the first fair's heir is of this sex.
+pub fn first_with_line(level: Level, line: Sex) -> Game {
+  var game = Game(level, 1)
+  while game.album[0].line != line { game = Game(level, game.number + 1) }
+  game
+}
 
 pub fn all_picks(game: Game) -> List<Pick> {
   places = List.filled_by(game.level.pen_size, place => place)

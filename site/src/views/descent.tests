@@ -2,11 +2,10 @@
 import json
 import test_tabs { BrowserTab, css, open_tab }
 import ../playing { propose, start, tend }
-import ../rules/game { Game }
-import ../rules/genes { Gene, Sex }
+import ../rules/genes { Sex }
 import ../rules/levels { Level }
-import ../rules/model { Animal, Beads, Page, all_beads }
-import ../rules/walkthrough { moments }
+import ../rules/model { handed_down, some_founders_object }
+import ../rules/walkthrough { first_with_line, moments }
 
 with test_tabs
 
@@ -90,61 +89,47 @@ test "the field guide says that the line alternates, and why that matters for ea
   expect tab.has_text(css(".guide"), "That matters for ears")
 }
 
-// Every line that a reader could take a caption to mean, as the sexes from the heir upward.
-fn lines_meant(said: Str) -> List<List<Sex>> {
+// Every descent that a reader could take a caption to mean.
+fn descents_meant(said: Str) -> List<List<Sex>> {
   (kin, way) = said.cut_text(" (their ")
   if way is some(steps) {
-    sexes = steps.words().list().map(step => if step.starts_with("son") { Sex.buck } else { :doe })
-    return [sexes.reversed()]
+    downward =
+      steps.words().list().map(step => if step.starts_with("son") { Sex.buck } else { :doe })
+    return [downward.reversed()]
   }
 
-  var lines: List<List<Sex>> = [[if kin.contains("daughter") { :doe } else { :buck }]]
+  var meant: List<List<Sex>> = [[if kin.contains("daughter") { :doe } else { :buck }]]
   for part in kin.split('-') {
     if part.contains("great") or part.contains("grand") {
-      lines = lines.flat_map(line => [line + [Sex.doe], line + [Sex.buck]])
+      meant = meant.flat_map(descent => [descent + [Sex.doe], descent + [Sex.buck]])
     }
   }
 
-  lines
-}
-
-// The beads that the model lets each possible pair of founders hand down this line to its heir.
-fn handed_down(line: [Sex], gene: Gene) -> List<List<Beads>> {
-  anyone = Sex.all.map(sex => Animal { name: "Anyone", sex, options: all_beads(gene, sex) })
-  unmet = Page { mother: anyone[0], father: anyone[1], kits: [], line: :doe }
-  anyone[0].options.flat_map(mother => anyone[1].options.map(father => {
-    var founders = copy unmet
-    (founders.mother.options, founders.father.options) = ([mother], [father])
-    model.possible(line.map(sex => Page { ..unmet, line: sex }) + [founders], 0, line[0])
-  }))
+  meant
 }
 
 test "however a caption is read, the founders rule out the same heirs as they really do" {
   set_time_limit(2m)
-  (level, side) = (each(Level.all), each(Sex.all))
-  var first = Game(level, 1)
-  while first.album[0].line != side { first = Game(level, first.number + 1) }
-
+  level = each(Level.all)
   tab = open_tab("/")
   tab.resize(390, 844)
-  for game in moments(first) {
+  for game in moments(first_with_line(level, each(Sex.all))) {
     if game.stage != :choosing or not game.visit().refused.is_empty() { continue }
     tab.store(:local, "game", json.encode(game))
     said = caption(tab)
-    real: List<Sex> = game.album[game.at()..level.visits].map(generation => generation.line)
-    expect lines_meant(said).has(real)
+    real = model.descent_in(game.album, game.at())
+    expect descents_meant(said).has(real)
 
     for gene in level.genes() {
       truth = handed_down(real, gene)
-      expect lines_meant(said).all(line => handed_down(line, gene) == truth)
-      if truth.any(beads => beads != all_beads(gene, real[0])) {
-        expect tab.texts(css(".founders p")) == [said]
-      }
+      expect descents_meant(said).all(descent => handed_down(descent, gene) == truth)
+      if some_founders_object(real, gene) { expect tab.texts(css(".founders p")) == [said] }
     }
 
     // The way is only spelled out where it matters.
-    is_needed = level == :mountain and lines_meant(said.cut_text(" (").0)
-      .any(line => { handed_down(line, :ears) != handed_down(real, :ears) })
+    is_needed = level == :mountain
+      and descents_meant(said.cut_text(" (").0)
+        .any(descent => handed_down(descent, :ears) != handed_down(real, :ears))
 
     expect said.has('(') == is_needed
   }
