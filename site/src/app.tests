@@ -1,5 +1,5 @@
 import test_tabs { css, open_tab }
-import ./playing { beads, drawing, names }
+import ./playing { beads, drawing, finish_first_puzzle, names, play_through, propose, start }
 
 with test_tabs
 
@@ -49,10 +49,10 @@ test "clicking about at random never breaks the page" {
   set_time_limit(2m)
   tab = open_tab("/")
   stage = each(0..4)
-  if stage == 1 { playing.propose(tab, "Holly", "Bram") }
-  if stage == 2 { playing.finish_first_puzzle(tab) }
+  if stage == 1 { propose(tab, "Holly", "Bram") }
+  if stage == 2 { finish_first_puzzle(tab) }
   if stage == 3 {
-    playing.propose(tab, "Bess", "Bram")
+    propose(tab, "Bess", "Bram")
     tab.click("Squares")
   }
 
@@ -64,9 +64,9 @@ test "every stage of the largest puzzle fits a phone" {
   set_time_limit(2m)
   tab = open_tab("/")
   tab.resize(360, 740)
-  playing.start(tab, "Mountain", 7)
+  start(tab, "Mountain", 7)
   expect not tab.overflows_horizontally(css("html"))
   expect not tab.overflows_horizontally(css(".stall:first-child:has(.doe)"))
-  playing.play_through(tab, :mountain, 7)
+  play_through(tab, :mountain, 7)
   expect not tab.overflows_horizontally(css("html"))
 }

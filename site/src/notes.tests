@@ -1,7 +1,8 @@
 import random { Rng }
 import test_tabs { BrowserTab, css, open_tab }
 import ./playing {
-  choose, names, pass_on, propose, saved_game, sleep_through, start, tend, two_browsers,
+  choose, names, open_litter, pass_fair, pass_on, propose, saved_game, sleep_through, start,
+  two_browsers,
 }
 
 with test_tabs
@@ -66,8 +67,7 @@ test "a tab that slept through a refusal and some crosses adds its own to them" 
 
 test "a cross at the first fair changes nothing at the second" {
   (sleeper, awake) = two_browsers()
-  propose(awake, "Holly", "Bram")
-  tend(awake)
+  pass_fair(awake, "Holly", "Bram")
   awake.click("Cross out Una")
   sleep_through(sleeper, awake)
   sleeper.click("Cross out Bess")
@@ -93,8 +93,7 @@ test "nothing that's marked in an earlier try at a litter changes the crosses of
 }
 
 test "crosses that outlive their fair in the storage never show at another" {
-  tab = open_tab("/")
-  start(tab, "Meadow", 161)
+  tab = open_litter("Meadow", 161)
   tab.click("Cross out Elm")
   stale = tab.stored(:local, "crosses")
   start(tab, "Meadow", 161)
@@ -144,8 +143,7 @@ test "a cross doesn't take a tab that can't save back to its last saved game" {
   propose(tab, "Ada", "Bram")
   tab.click("Cross out Elm")
   tab.set_storage_full(true)
-  propose(tab, "Holly", "Bram")
-  tend(tab)
+  pass_fair(tab, "Holly", "Bram")
   for name in ["Una", "Cob"] { tab.click("Cross out {name}") }
   expect tab.is_visible("Visit 2 of 2") and crossed(tab) == "Una Cob"
 }
@@ -191,8 +189,7 @@ fn take_step(tab: BrowserTab, step: Step, edit model: Model) {
       for stall in [0, 3] { model.set(model.name(stall), false) }
     }
     :go_on if model.visit == 0 => {
-      propose(tab, "Holly", "Bram")
-      tend(tab)
+      pass_fair(tab, "Holly", "Bram")
       model = Model { visit: 1, closed: model.closed + 1 }
     }
     :go_on | :restart => {

@@ -1,8 +1,10 @@
 // The files in old_saves/ were taken from the storage of earlier versions of the page, so never
 // write them again with a newer one. The names and beads here are those that the old page showed.
 import json
-import test_tabs { css }
-import ./playing { beads, choose, names, open_saved, play_on, propose, saved_game }
+import test_tabs { css, open_tab }
+import ./playing {
+  beads, choose, finish_first_puzzle, names, open_saved, play_on, propose, saved_game, start,
+}
 import ./rules/game { Game }
 import ./rules/walkthrough { everyone }
 
@@ -35,7 +37,7 @@ test "the first version's save still has its refusal, and loses that ribbon" wit
   choose(tab, "Bram")
   expect tab.texts(css(".objection"))
     == ["Spots: Gus is plain, so his mother has to pass on plain. Ada can only give spotted."]
-  playing.finish_first_puzzle(tab)
+  finish_first_puzzle(tab)
   expect tab.texts(css(".score"))
     == ["Right the first time at 1 of 2 fairs. You had 1 pair refused."]
 }
@@ -181,7 +183,7 @@ test "the page owns up to a save that's cut short, and keeps it when play goes o
     tab.reload()
     expect tab.is_visible(apology)
 
-    if quarter == 2 { playing.start(tab, "Meadow", 7) } else { propose(tab, "Holly", "Bram") }
+    if quarter == 2 { start(tab, "Meadow", 7) } else { propose(tab, "Holly", "Bram") }
     key = if quarter == 1 { "game.unread" } else { "game.unread.{quarter}" }
     expect not tab.is_visible(apology) and tab.stored(:local, key) == text
   }
@@ -196,7 +198,7 @@ test "a tab that's open when its save is damaged plays on from what it shows" wi
 }
 
 test "in the paddock, the notice stands below, until a chore puts the save aside" with test_tabs {
-  tab = test_tabs.open_tab("/")
+  tab = open_tab("/")
   propose(tab, "Holly", "Bram")
   tab.store(:local, "game", "damaged")
   expect tab.texts(css(".alert")) == [apology]

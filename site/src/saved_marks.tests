@@ -1,7 +1,7 @@
 // Pencil marks through reloads, other tabs and damage.
 import test_tabs { css, open_tab }
 import ./playing {
-  choose, marks, names, pass_on, pencil, propose, saved_game, sleep_through, start, tend,
+  choose, marks, names, pass_fair, pass_on, pencil, propose, saved_game, sleep_through, start,
   two_browsers,
 }
 
@@ -65,10 +65,7 @@ test "a mark for a closed fair, a ruled-out copy or an earlier game leaves the m
     pencil(awake, "Dill", :coat, "snow")
   }
 
-  if missed < 2 {
-    propose(awake, "Bryony", "Dill")
-    tend(awake, "Part their wool")
-  }
+  if missed < 2 { pass_fair(awake, "Bryony", "Dill", "Part their wool") }
 
   sleep_through(sleeper, awake)
   pencil(sleeper, if missed == 0 { "Flora" } else { "Dill" }, :coat, "rust")

@@ -1,6 +1,8 @@
 import json
 import test_tabs { BrowserTab, css, open_tab, wait }
-import ./playing { choose, names, propose, saved_game, tend }
+import ./playing {
+  choose, marks, names, open_litter, pass_fair, pencil, propose, saved_game, start, store_game,
+}
 import ./rules/game { Game }
 import ./rules/walkthrough { moments, next_move, play_visit }
 
@@ -29,7 +31,7 @@ test "each start of a litter is saved as another game, which the last version ca
   tab = open_tab("/")
   var texts = Set<Text>()
   for _ in 0..3 {
-    playing.start(tab, "Meadow", 161)
+    start(tab, "Meadow", 161)
     expect saved_game(tab) == Game(:meadow, 161)
     texts.add(tab.stored(:local, "game") else panic("nothing was saved"))
     tab.reload()
@@ -43,8 +45,7 @@ test "a second tab follows the game, and drops a choice from a fair that has gon
   second = open_tab("/")
   choose(second, "Ada")
   choose(second, "Dill")
-  propose(first, "Holly", "Bram")
-  tend(first)
+  pass_fair(first, "Holly", "Bram")
   expect second.is_visible("Visit 2 of 2") and names(second, ".vacancy") == []
 
   propose(second, "Effie", "Colt")
@@ -69,14 +70,14 @@ test "whatever another tab saves, the marks last for just as long as their fair 
   for shown in ours.filter(game => game.stage == :choosing) {
     (doe, buck) = (shown.visit().fair.does[0].name, shown.visit().fair.bucks[2].name)
     for newest in saves {
-      tab.store(:local, "game", json.encode(shown))
+      store_game(tab, shown)
       if names(tab, ".vacancy") == [] { choose(tab, doe) }
       if names(tab, ".crossed-out") == [] { tab.click("Cross out {buck}") }
 
-      tab.store(:local, "game", json.encode(newest))
+      store_game(tab, newest)
       is_open = newest.stage == :choosing and newest.level == :meadow and newest.at() == shown.at()
-      marks: List<Text> = if is_open { [doe, buck] } else { [] }
-      expect names(tab, ".vacancy") + names(tab, ".crossed-out") == marks
+      kept: List<Text> = if is_open { [doe, buck] } else { [] }
+      expect names(tab, ".vacancy") + names(tab, ".crossed-out") == kept
     }
   }
 }
@@ -157,7 +158,7 @@ test "a tab that slept through a visit doesn't propose a pair at a fair that it 
   choose(tab, "Bram")
   var game = Game(:meadow, 161)
   play_visit(edit game)
-  tab.store(:local, "game", json.encode(game), is_heard: false)
+  store_game(tab, game, is_heard: false)
 
   tab.click("Propose this pair")
   expect saved_game(tab).visit().refused == []
@@ -174,12 +175,12 @@ test "whatever a tab has slept through, its next move or new litter only catches
 
     // Meanwhile the game has gone on by a move or a visit, or another has got just as far.
     for newest in [ours[(at + 1) % ours.size], ours[(at + 5) % ours.size], another[at]] {
-      tab.store(:local, "game", json.encode(newest))
+      store_game(tab, newest)
       newest_tree = names(tab, ".place:not(.vacancy)")
-      tab.store(:local, "game", json.encode(shown))
-      tab.store(:local, "game", json.encode(newest), is_heard: false)
+      store_game(tab, shown)
+      store_game(tab, newest, is_heard: false)
 
-      if is_starting_over { playing.start(tab, "Mountain", 7) } else { move_on(tab, shown) }
+      if is_starting_over { start(tab, "Mountain", 7) } else { move_on(tab, shown) }
       expect saved_game(tab) == newest
       if is_starting_over { tab.click("Cancel") }
       expect names(tab, ".place:not(.vacancy)") == newest_tree
@@ -192,7 +193,7 @@ test "a tab that can't save isn't taken to be behind, and saves it all once it c
   propose(tab, "Ada", "Bram")
   tab.set_storage_full(true)
   propose(tab, "Holly", "Bram")
-  playing.start(tab, "Moor", 5)
+  start(tab, "Moor", 5)
   propose(tab, "Una", "Dill")
   tab.click("Bathe them")
   expect saved_game(tab).level == :meadow and tab.is_visible("Moor, litter 5")
@@ -203,32 +204,31 @@ test "a tab that can't save isn't taken to be behind, and saves it all once it c
 }
 
 test "a cross and a mark are saved without the game, and another browser can read them" {
-  crosses = `{"fair":{"level":"meadow","number":161,"visit":0},"names":["Elm"]}`
-  marks = `{"game":{"level":"meadow","number":161,"is_played":false},`
+  crosses_text = `{"fair":{"level":"meadow","number":161,"visit":0},"names":["Elm"]}`
+  marks_text = `{"game":{"level":"meadow","number":161,"is_played":false},`
     + `"marks":[{"name":"Holly","gene":"spots","allele":"plain"}]}`
 
   tab = open_tab("/")
   tab.click("Cross out Elm")
-  playing.pencil(tab, "Holly", :spots, "plain")
+  pencil(tab, "Holly", :spots, "plain")
   expect tab.stored(:local, "game") is none
-  expect tab.stored(:local, "crosses") == crosses and tab.stored(:local, "marks") == marks
+  expect tab.stored(:local, "crosses") == crosses_text and tab.stored(:local, "marks") == marks_text
 
   other = open_tab("/", browser: "other")
-  other.store(:local, "crosses", crosses)
-  other.store(:local, "marks", marks)
+  other.store(:local, "crosses", crosses_text)
+  other.store(:local, "marks", marks_text)
   other.reload()
-  expect names(other, ".crossed-out") == ["Elm"] and playing.marks(other, ".pen") == ["Holly plain"]
+  expect names(other, ".crossed-out") == ["Elm"] and marks(other, ".pen") == ["Holly plain"]
   propose(other, "Ada", "Bram")
   other.reload()
-  expect names(other, ".crossed-out") == ["Elm"] and playing.marks(other, ".pen") == ["Holly plain"]
+  expect names(other, ".crossed-out") == ["Elm"] and marks(other, ".pen") == ["Holly plain"]
 }
 
 test "in a litter that was started, a cross and a mark are saved with its id" {
-  tab = open_tab("/")
-  playing.start(tab, "Meadow", 161)
+  tab = open_litter("Meadow", 161)
   id = json.parse(tab.stored(:local, "game") else panic("nothing was saved")).at("id").int()
   tab.click("Cross out Elm")
-  playing.pencil(tab, "Holly", :spots, "plain")
+  pencil(tab, "Holly", :spots, "plain")
   propose(tab, "Ada", "Bram")
 
   fair = json.fill(`{"game":?,"level":"meadow","number":161,"visit":0}`, id)

@@ -1,6 +1,9 @@
 import json
 import test_tabs { BrowserTab, css, open_tab, wait }
-import ./playing { all_saved, choose, marks, names, pencil, propose, saved_game, tend }
+import ./playing {
+  all_saved, choose, marks, names, open_litter, open_saved, pencil, play_on, propose, saved_game,
+  sleep_through, start, store_game, tend, two_browsers,
+}
 import ./rules/game { Game }
 import ./rules/levels { Level }
 import ./rules/walkthrough { moments }
@@ -31,7 +34,7 @@ test "a link leads to its litter's first fair in one press, with nothing to fill
   propose(tab, "Edie", "Tam")
   expect tab.is_visible("Edie and Tam fit the family")
   tend(tab)
-  playing.play_on(tab, saved_game(tab))
+  play_on(tab, saved_game(tab))
   expect tab.texts(css(".score")) == ["Right the first time at 3 of 3 fairs."]
 }
 
@@ -56,7 +59,7 @@ test "a link gives the same game as entering its level and number" {
   (level, number) = (each(Level.all), each(1, 161, 99_999))
   linked = follow("/?level={level.name}&litter={number}")
   entered = open_tab("/", browser: "other")
-  playing.start(entered, level.title, number)
+  start(entered, level.title, number)
   expect saved_game(linked) == saved_game(entered)
   expect linked.texts(css("main")) == entered.texts(css("main"))
 }
@@ -90,8 +93,7 @@ test "an address with neither a level nor a litter opens with no notice" {
 }
 
 test "a bad link leaves a saved game alone, and its notice stays until it's dismissed" {
-  tab = open_tab("/")
-  playing.start(tab, "Moor", 5)
+  tab = open_litter("Moor", 5)
   tab.click("Cross out Una")
   saved = all_saved(tab)
   tab.visit("/?level=moor")
@@ -120,7 +122,7 @@ test "a link warns about a played game, even of its own litter, and Enter or Esc
   (link, key) = each((moor_54, "enter"), ("/?level=meadow&litter=161", "escape"))
   tab = open_tab("/")
   for game in moments(Game(:meadow, 161))[1..] {
-    tab.store(:local, "game", json.encode(game))
+    store_game(tab, game)
     tab.visit(link)
     expect tab.count(css("dialog .warning")) == 1 and tab.is_focused("Cancel")
     tab.press(key)
@@ -149,10 +151,10 @@ test "a link changes nothing until its press, which replaces the game and its no
 }
 
 test "a link's tab that slept while another played warns before it replaces that game" {
-  (sleeper, awake) = playing.two_browsers()
+  (sleeper, awake) = two_browsers()
   sleeper.visit(moor_54)
   propose(awake, "Holly", "Bram")
-  playing.sleep_through(sleeper, awake)
+  sleep_through(sleeper, awake)
 
   sleeper.click("Meet the kits")
   expect saved_game(sleeper) == saved_game(awake)
@@ -162,7 +164,7 @@ test "a link's tab that slept while another played warns before it replaces that
 }
 
 test "a link leaves an unreadable save in place until its press, and then puts it aside" {
-  tab = playing.open_saved("torn")
+  tab = open_saved("torn")
   tab.visit(moor_54)
   expect tab.stored(:local, "game") == "torn"
   tab.click("Meet the kits")

@@ -1,21 +1,12 @@
 // Pressing a chore twice, by finger or by key.
-import json
 import random
-import test_tabs { BrowserTab, css, wait }
-import ../playing { propose, saved_game, start }
+import test_tabs { BrowserTab, css, open_tab, wait }
+import ../playing { open_litter, open_phone, propose, saved_game, start, store_game }
 import ../rules/game { Game, max_number }
 import ../rules/levels { Level }
 import ../rules/walkthrough { play_visit, right_picks }
 
 with test_tabs
-
-fn open_phone(width: Int, height: Int) -> BrowserTab {
-  tab = test_tabs.open_blank_tab()
-  tab.add_touch_screen()
-  tab.resize(width, height)
-  tab.visit("/")
-  tab
-}
 
 // Taps the middle of a button, and then the same spot on the screen, whatever is there by then.
 fn tap_twice(tab: BrowserTab, label: Str) {
@@ -58,7 +49,7 @@ test "in any window and at any visit, no chore moves the buttons on the screen" 
   game.propose(right_picks(game)[0])
 
   tab = open_phone(width, height)
-  tab.store(:local, "game", json.encode(game))
+  store_game(tab, game)
   tab.scroll_by(css(".scene"), 0.0, F64(rng.below(300)))
   for _ in 0..2 {
     open = tab.count(css(".chore:not(.done)"))
@@ -81,8 +72,7 @@ test "in any window and at any visit, no chore moves the buttons on the screen" 
 }
 
 test "Enter twice on the second chore leaves its finding, and Tab goes on to tucking them in" {
-  tab = test_tabs.open_tab("/")
-  start(tab, "Mountain", 99_999)
+  tab = open_litter("Mountain", 99_999)
   propose(tab, "Olive", "Ivo")
   tab.click("Bathe them")
   tab.press_in("Part their wool", "enter")
@@ -99,11 +89,11 @@ test "whichever chores are done by key, the focus stays, and pressing or holding
   var game = Game(level, 1)
   game.propose(right_picks(game)[0])
 
-  tab = test_tabs.open_tab("/")
+  tab = open_tab("/")
   count = level.gene_count - 1
   first = each(0..count)
   for step in 1..count {
-    tab.store(:local, "game", json.encode(game))
+    store_game(tab, game)
     for done, place in [first, (first + step) % count] {
       chore = css(".chore:nth-child({place + 1})")
       tab.press_in(chore, key)

@@ -1,5 +1,8 @@
 import test_tabs { BrowserTab, css, open_tab, wait }
-import ../playing { all_saved, choose, marks, names, pencil, propose, saved_game, tend }
+import ../playing {
+  all_saved, choose, marks, names, open_litter, pass_on, pencil, play_on, propose, saved_game,
+  sleep_through, start, tend, two_browsers,
+}
 
 with test_tabs
 
@@ -25,15 +28,14 @@ fn past_origin(link: Str) -> Text {
 test "the link is the same at every stage, and a friend who opens it starts at the first fair" {
   set_time_limit(2m)
   link = "/?level=moor&litter=54"
-  tab = open_tab("/")
-  playing.start(tab, "Moor", 54)
+  tab = open_litter("Moor", 54)
   expect copy_link(tab) == link and tab.is_visible("Link copied.")
   opening = saved_game(tab)
   propose(tab, "Edie", "Tam")
   expect copy_link(tab) == link
   tend(tab)
   expect tab.is_visible("Visit 2 of 3") and copy_link(tab) == link
-  playing.play_on(tab, saved_game(tab))
+  play_on(tab, saved_game(tab))
   expect tab.is_visible("The family album")
 
   friend = open_tab(copy_link(tab), browser: "friend")
@@ -78,13 +80,13 @@ test "copying tells nothing of choices, crosses, marks or refusals, and changes 
 }
 
 test "the link is of the litter on show, whatever another tab has started" {
-  (sleeper, awake) = playing.two_browsers()
-  playing.start(awake, "Moor", 5)
-  playing.pass_on(sleeper, awake, true)
+  (sleeper, awake) = two_browsers()
+  start(awake, "Moor", 5)
+  pass_on(sleeper, awake, true)
   expect copy_link(sleeper) == "/?level=moor&litter=5"
 
-  playing.start(awake, "Meadow", 7)
-  playing.sleep_through(sleeper, awake)
+  start(awake, "Meadow", 7)
+  sleep_through(sleeper, awake)
   expect copy_link(sleeper) == "/?level=moor&litter=5" and sleeper.is_visible("Moor, litter 5")
 }
 
@@ -92,7 +94,7 @@ test "a phone that won't copy shows all of the link" with Copier = RefusingCopie
   set_time_limit(2m)
   tab = open_tab("/")
   tab.resize(390, 800)
-  playing.start(tab, "Mountain", 99_999)
+  start(tab, "Mountain", 99_999)
   tab.click("Copy link")
   expect not tab.is_visible("Link copied.")
   expect past_origin(tab.value("Link")) == "/?level=mountain&litter=99999"
@@ -109,7 +111,7 @@ test "the button stays beside the litter's number, and its toast covers no way o
   width = each(390, 960)
   tab = open_tab("/")
   tab.resize(width, 800)
-  playing.start(tab, "Mountain", 99_999)
+  start(tab, "Mountain", 99_999)
   tab.click("Copy link")
   (number, button) = (tab.bounding_box(css(".puzzle")), tab.bounding_box("Copy link"))
   expect button.y < number.y < button.y + button.height

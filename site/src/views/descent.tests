@@ -1,7 +1,6 @@
 // What the page says of how an heir descends from the founders.
-import json
 import test_tabs { BrowserTab, css, open_tab }
-import ../playing { propose, start, tend }
+import ../playing { open_litter, pass_fair, propose, start, store_game }
 import ../rules/genes { Sex }
 import ../rules/levels { Level }
 import ../rules/model { handed_down, some_founders_object }
@@ -10,11 +9,6 @@ import ../rules/walkthrough { first_with_line, moments }
 with test_tabs
 
 const cannot = "The founders can't hand that down."
-
-fn accept(tab: BrowserTab, doe: Str, buck: Str) {
-  propose(tab, doe, buck)
-  tend(tab)
-}
 
 // The tree's caption for the generation that's being chosen or tended.
 fn caption(tab: BrowserTab) -> Text {
@@ -27,8 +21,8 @@ test "a grandson is said to be a daughter's son, before the founders refuse him 
   tab = open_tab("/")
   tab.resize(390, 844)
   start(tab, "Mountain", 5)
-  accept(tab, "Opal", "Gus")
-  accept(tab, "Rue", "Hob")
+  pass_fair(tab, "Opal", "Gus")
+  pass_fair(tab, "Rue", "Hob")
   rule = "The father has to be the founders' grandson (their daughter's son)."
   expect caption(tab) == rule and tab.texts(css(".founders p")) == [rule]
   expect not tab.overflows_horizontally(css("html, .founders, .founders p, .caption"))
@@ -39,15 +33,14 @@ test "a grandson is said to be a daughter's son, before the founders refuse him 
       + "and would have to be perky. {cannot}",
   ]
 
-  accept(tab, "Wren", "Teasel")
+  pass_fair(tab, "Wren", "Teasel")
   expect caption(tab) == "The mother has to be the founders' daughter."
 }
 
 test "a granddaughter who's refused on ears is said to be a son's daughter" {
-  tab = open_tab("/")
-  start(tab, "Mountain", 122)
-  accept(tab, "Pearl", "Ezra")
-  accept(tab, "Ivy", "Colt")
+  tab = open_litter("Mountain", 122)
+  pass_fair(tab, "Pearl", "Ezra")
+  pass_fair(tab, "Ivy", "Colt")
   propose(tab, "Bess", "Cob")
   expect tab.texts(css(".objection")) == [
     "Ears: Bess would be the founders' granddaughter (their son's daughter), "
@@ -57,10 +50,9 @@ test "a granddaughter who's refused on ears is said to be a son's daughter" {
 
 test "a great-granddaughter's descent is spelled out, and a further heir's isn't" {
   set_time_limit(2m)
-  tab = open_tab("/")
-  start(tab, "Mountain", 172)
+  tab = open_litter("Mountain", 172)
   expect caption(tab) == "The father has to be the founders' great-great-grandson."
-  accept(tab, "Una", "Bram")
+  pass_fair(tab, "Una", "Bram")
   expect caption(tab)
     == "The mother has to be the founders' great-granddaughter (their daughter's son's daughter)."
 
@@ -71,10 +63,9 @@ test "a great-granddaughter's descent is spelled out, and a further heir's isn't
 }
 
 test "a refusal on another gene keeps its plain words" {
-  tab = open_tab("/")
-  start(tab, "Mountain", 4)
-  accept(tab, "Una", "Alder")
-  accept(tab, "Fern", "Rufus")
+  tab = open_litter("Mountain", 4)
+  pass_fair(tab, "Una", "Alder")
+  pass_fair(tab, "Fern", "Rufus")
   expect caption(tab) == "The mother has to be the founders' granddaughter (their son's daughter)."
   propose(tab, "Gwen", "Jasper")
   expect tab.texts(css(".objection")) == [
@@ -115,7 +106,7 @@ test "however a caption is read, the founders rule out the same heirs as they re
   tab.resize(390, 844)
   for game in moments(first_with_line(level, each(Sex.all))) {
     if game.stage != :choosing or not game.visit().refused.is_empty() { continue }
-    tab.store(:local, "game", json.encode(game))
+    store_game(tab, game)
     said = caption(tab)
     real = model.descent_in(game.album, game.at())
     expect descents_meant(said).has(real)

@@ -1,5 +1,5 @@
-import test_tabs { css, open_tab }
-import ../playing { choose, names, propose }
+import test_tabs { BrowserTab, css, open_tab, wait }
+import ../playing { choose, drawn_beads, names, open_litter, pass_fair, propose, start }
 
 with test_tabs
 
@@ -54,7 +54,7 @@ test "a wrong pair is refused with every reason, and is remembered" {
 }
 
 // Each stall that's shown as refused, and what it says.
-fn refusals(tab: test_tabs.BrowserTab) -> List<Text> {
+fn refusals(tab: BrowserTab) -> List<Text> {
   said = tab.texts(css(".stall .refusal"))
   expect said.size == tab.count(css(".stall.refused"))
   List.filled_by(said.size, at => "{names(tab, ".stall.refused")[at]}: {said[at]}")
@@ -78,8 +78,7 @@ test "a refused pair's stalls look refused, and the other pen shows who has been
   choose(tab, "Ada")
   expect refusals(tab) == ["Bess: Refused with Elm", "Bram: Refused with Ada"]
 
-  propose(tab, "Holly", "Bram")
-  playing.tend(tab)
+  pass_fair(tab, "Holly", "Bram")
   choose(tab, "Effie")
   expect refusals(tab) == []
 }
@@ -106,7 +105,7 @@ test "the right pair takes its place in the tree" {
 test "the ledger's beads are the ones that its words name" {
   tab = open_tab("/")
   beads = [1, 2].map(at => "[data-gene=fleece] li:first-child .bead:nth-child({at})")
-  expect playing.drawn_beads(tab, [beads[0], beads[1]]) == ["curly", "straight"]
+  expect drawn_beads(tab, [beads[0], beads[1]]) == ["curly", "straight"]
   expect tab.count(css("[data-gene=horns] li:first-child .bead.horned")) == 2
   expect tab.count(css("[data-gene=horns] li:last-child .bead")) == 1
 }
@@ -114,10 +113,9 @@ test "the ledger's beads are the ones that its words name" {
 test "the founders are repeated at the fair once they can rule anyone out" {
   tab = open_tab("/")
   tab.resize(390, 800)
-  playing.start(tab, "Moor", 5)
+  start(tab, "Moor", 5)
   expect tab.count(css(".founders")) == 0
-  propose(tab, "Una", "Dill")
-  playing.tend(tab)
+  pass_fair(tab, "Una", "Dill")
   expect tab.texts(css(".founders p")) == ["The father has to be the founders' grandson."]
   expect tab.texts(css(".founders b")) == ["Cicely", "Sage"]
 }
@@ -125,9 +123,8 @@ test "the founders are repeated at the fair once they can rule anyone out" {
 test "the founders are repeated when their ears can rule out a great-granddaughter" {
   tab = open_tab("/")
   tab.resize(390, 800)
-  playing.start(tab, "Mountain", 172)
-  propose(tab, "Una", "Bram")
-  playing.tend(tab)
+  start(tab, "Mountain", 172)
+  pass_fair(tab, "Una", "Bram")
   propose(tab, "Zinnia", "Rowan")
   expect tab.texts(css(".objection")) == [
     "Ears: Zinnia would be the founders' great-granddaughter (their daughter's son's daughter), "
@@ -141,10 +138,9 @@ test "on a phone, a new fair arrives with the bucks' beads in view, clear of the
   set_time_limit(2m)
   (tab, height) = (open_tab("/"), each(568, 667, 844))
   tab.resize(390, height)
-  playing.start(tab, "Mountain", 161)
-  propose(tab, "Bryony", "Dill")
-  playing.tend(tab, "Part their wool", "Whistle to them")
-  test_tabs.wait(1s)
+  start(tab, "Mountain", 161)
+  pass_fair(tab, "Bryony", "Dill", "Part their wool", "Whistle to them")
+  wait(1s)
   gate = tab.bounding_box(css(".gate"))
   expect gate.y + gate.height <= F64(height) + 1.0
   for beads in tab.bounding_boxes(css(".pen .beads")) {
@@ -162,7 +158,7 @@ test "on a phone, the gate covers no stall wherever the page is scrolled to" {
     gate = tab.bounding_box(css(".gate"))
     expect not tab.bounding_boxes(css(".stall")).any(stall => stall.overlaps(gate))
     tab.scroll_by(css(".ledger"), 0.0, -120.0)
-    test_tabs.wait(1s)
+    wait(1s)
   }
 }
 
@@ -170,17 +166,14 @@ const not_both =
   "This pair could have either kit, but not both. Each parent has only two copies to share out."
 
 test "a litter that's too varied is narrowed to the two kits that clash" {
-  tab = open_tab("/")
-  playing.start(tab, "Mountain", 3)
+  tab = open_litter("Mountain", 3)
   propose(tab, "Dot", "Basil")
   expect tab.texts(css(".objection")) == ["Coat: Quill is honey, and Yarrow is snow. {not_both}"]
 }
 
 test "a clash that needs the heir's hidden debt says what that is" {
-  tab = open_tab("/")
-  playing.start(tab, "Moor", 54)
-  propose(tab, "Edie", "Tam")
-  playing.tend(tab)
+  tab = open_litter("Moor", 54)
+  pass_fair(tab, "Edie", "Tam")
   propose(tab, "Dot", "Monty")
   expect tab.texts(css(".objection"))
     == ["Coat: Cob is honey, and Tam is ink but owes his descendants a hidden snow. {not_both}"]
@@ -195,8 +188,7 @@ test "the prompt asks for a buck once a doe is chosen, and then about the pair" 
 }
 
 test "each of the ledger's headings says how its gene is inherited" {
-  tab = open_tab("/")
-  playing.start(tab, "Mountain", 161)
+  tab = open_litter("Mountain", 161)
   expect tab.texts(css(".ledger h3 small")) == [
     "Spotted hides plain",
     "Hornless hides horned",

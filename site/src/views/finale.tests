@@ -1,5 +1,7 @@
 import test_tabs { BrowserTab, css, open_tab, wait }
-import ../playing { beads, finish_first_puzzle, names, propose }
+import ../playing {
+  beads, drawn_pair, finish_first_puzzle, names, open_litter, pass_fair, play_through, propose,
+}
 import ../rules/genes { Gene, Sex }
 import ../rules/model { Beads }
 
@@ -85,7 +87,7 @@ test "a ribbon is lost at each fair where a pair was refused" {
 
 // The two beads that the tree draws for one gene of an animal, which have to be settled by now.
 fn revealed(tab: BrowserTab, name: Str, gene: Gene) -> Beads {
-  drawn = playing.drawn_pair(tab, name, gene)
+  drawn = drawn_pair(tab, name, gene)
   Beads { top: drawn[0], second: drawn[1] }
 }
 
@@ -103,7 +105,7 @@ fn gifts_from(tab: BrowserTab, sex: Sex) -> List<List<Text>> {
 test "on each page of the largest album, the kits' beads in the tree are their parents' gifts" {
   set_time_limit(2m)
   tab = open_tab("/")
-  playing.play_through(tab, :mountain, 220)
+  play_through(tab, :mountain, 220)
   tab.click("Pause")
   var met = Set<Text>()
   for page in 0..5 {
@@ -129,12 +131,11 @@ test "on each page of the largest album, the kits' beads in the tree are their p
 
 test "a Mountain album tells each page's story, traces a coat and an ear, and offers no harder level" {
   set_time_limit(2m)
-  tab = open_tab("/")
-  playing.start(tab, "Mountain", 161)
-  for (doe, buck) in [("Bryony", "Dill"), ("Yarrow", "Linus"), ("Bess", "Jory"), ("Opal", "Gus")] {
-    propose(tab, doe, buck)
-    playing.tend(tab)
-  }
+  tab = open_litter("Mountain", 161)
+  pass_fair(tab, "Bryony", "Dill")
+  pass_fair(tab, "Yarrow", "Linus")
+  pass_fair(tab, "Bess", "Jory")
+  pass_fair(tab, "Opal", "Gus")
 
   for _ in 0..2 { tab.click("Later page") }
   expect tab.texts(css(".finale .caption p")) == [

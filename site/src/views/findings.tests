@@ -1,7 +1,6 @@
 // What a chore tells the player, in the paddock, the tree and the next ledger.
-import json
-import test_tabs { BrowserTab, css, open_tab }
-import ../playing { beads, drawn_pair, propose, start, tend }
+import test_tabs { css, open_tab }
+import ../playing { beads, drawn_pair, open_litter, pass_fair, propose, store_game }
 import ../rules/game { Game }
 import ../rules/genes { Gene, Sex }
 import ../rules/levels { Level }
@@ -10,20 +9,10 @@ import ../rules/walkthrough { Choice, take_and_tend }
 
 with test_tabs
 
-// Takes each of these pairs in turn, and stops before the last one's chores.
-fn paddock_of(level: Str, number: Int, pairs: [(Str, Str)]) -> BrowserTab {
-  tab = open_tab("/")
-  start(tab, level, number)
-  for visit, (doe, buck) in pairs {
-    if visit > 0 { tend(tab) }
-    propose(tab, doe, buck)
-  }
-
-  tab
-}
-
 test "a plain founder's spotted son has to be hiding plain" {
-  tab = paddock_of("Meadow", 52, [("Greta", "Cob"), ("Maud", "Ezra")])
+  tab = open_litter("Meadow", 52)
+  pass_fair(tab, "Greta", "Cob")
+  propose(tab, "Maud", "Ezra")
   tab.click("Bathe them")
   expect tab.texts(css(".finding")) == [
     "Maud isn't certain to be hiding anything.",
@@ -33,7 +22,9 @@ test "a plain founder's spotted son has to be hiding plain" {
 }
 
 test "pure founders have a pure son, which leaves the debt to his mate" {
-  tab = paddock_of("Meadow", 82, [("Lark", "Quill"), ("Una", "Hob")])
+  tab = open_litter("Meadow", 82)
+  pass_fair(tab, "Lark", "Quill")
+  propose(tab, "Una", "Hob")
   expect drawn_pair(tab, "Hob", :horns) == ["hornless", "?"]
   tab.click("Rub their brows")
   expect tab.texts(css(".finding"))
@@ -43,7 +34,8 @@ test "pure founders have a pure son, which leaves the debt to his mate" {
 }
 
 test "the founders settle a grandson's copy, and the next ledger has it" {
-  tab = paddock_of("Meadow", 153, [("Violet", "Dill")])
+  tab = open_litter("Meadow", 153)
+  propose(tab, "Violet", "Dill")
   tab.click("Bathe them")
   expect tab.texts(css(".finding"))
     == ["Violet is pure spotted, as you knew.", "Dill looks spotted, but has to be hiding plain."]
@@ -58,7 +50,9 @@ test "the founders settle a grandson's copy, and the next ledger has it" {
 }
 
 test "a hidden coat is narrowed to just those that it could be" {
-  tab = paddock_of("Moor", 3, [("Bryony", "Colt"), ("Effie", "Ned")])
+  tab = open_litter("Moor", 3)
+  pass_fair(tab, "Bryony", "Colt")
+  propose(tab, "Effie", "Ned")
   tab.click("Part their wool")
   expect tab.texts(css(".finding"))
     == ["Effie looks ink, but has to be hiding honey or snow.", "Ned is pure rust, as you knew."]
@@ -66,7 +60,10 @@ test "a hidden coat is narrowed to just those that it could be" {
 }
 
 test "a coat that may still be pure keeps its question mark, and lists only what it may hide" {
-  tab = paddock_of("Moor", 71, [("Ada", "Ezra"), ("Tansy", "Dill"), ("Poppy", "Wick")])
+  tab = open_litter("Moor", 71)
+  pass_fair(tab, "Ada", "Ezra")
+  pass_fair(tab, "Tansy", "Dill")
+  propose(tab, "Poppy", "Wick")
   tab.click("Part their wool")
   expect tab.texts(css(".finding"))
     == ["Poppy isn't certain to be hiding anything.", "Wick isn't certain to be hiding anything."]
@@ -78,33 +75,37 @@ test "a coat that may still be pure keeps its question mark, and lists only what
 }
 
 test "what a narrowed question mark may hide can be read without a mouse" {
-  tab = paddock_of("Moor", 71, [("Ada", "Ezra"), ("Tansy", "Dill"), ("Poppy", "Wick")])
+  tab = open_litter("Moor", 71)
+  pass_fair(tab, "Ada", "Ezra")
+  pass_fair(tab, "Tansy", "Dill")
+  propose(tab, "Poppy", "Wick")
   tab.click("Part their wool")
   expect tab.texts(css(".findings .if-so"))
     == ["If she is, it's honey.", "If he is, it's honey or snow."]
 }
 
 test "lop-eared founders reach a great-granddaughter along the X" {
-  tab = paddock_of("Mountain", 220, [("Holly", "Rufus"), ("Agnes", "Yew")])
+  tab = open_litter("Mountain", 220)
+  pass_fair(tab, "Holly", "Rufus")
+  propose(tab, "Agnes", "Yew")
   tab.click("Whistle to them")
   expect tab.texts(css(".finding"))
     == ["Agnes looks perky, but has to be hiding lop.", "Yew is perky, his only copy, as you knew."]
 }
 
 test "a finding stays as it was when a later pair would settle more, until the album is finished" {
-  tab = paddock_of("Moor", 5, [("Una", "Dill")])
+  tab = open_litter("Moor", 5)
+  propose(tab, "Una", "Dill")
   tab.click("Bathe them")
   expect tab.texts(css(".finding"))[0] == "Una isn't certain to be hiding anything."
   tab.click("Rub their brows")
   tab.click(css(".onward"))
 
-  propose(tab, "Tansy", "Ash")
-  tend(tab)
+  pass_fair(tab, "Tansy", "Ash")
   expect beads(tab, ".tree", "Ash")[0] == "Spots: pure plain"
   expect beads(tab, ".tree", "Una")[0] == "Spots: spotted, and may hide plain"
 
-  propose(tab, "Poppy", "Digby")
-  tend(tab)
+  pass_fair(tab, "Poppy", "Digby")
   expect beads(tab, ".tree", "Una")[0] == "Spots: spotted, hiding plain"
 }
 
@@ -120,7 +121,7 @@ test "the paddock prints each hidden copy that a tended bead's tooltip names, an
   tab = open_tab("/")
   for at in 0..game.level.visits {
     take_and_tend(edit game, Choice { pair: 0, chore: u8(at + 1) })
-    tab.store(:local, "game", json.encode(game))
+    store_game(tab, game)
     parents = game.album[at].parents else panic("there is no pair to tend")
     for row, gene in game.visit().chores {
       printed = tab.texts(css(".findings p:nth-child({row + 1}) > span"))

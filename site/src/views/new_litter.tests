@@ -1,6 +1,8 @@
 import json
 import test_tabs { css, open_tab }
-import ../playing { choose, finish_first_puzzle, names, propose }
+import ../playing {
+  choose, finish_first_puzzle, names, open_litter, play_through, propose, start, store_game,
+}
 import ../rules/walkthrough { moments }
 
 with test_tabs
@@ -11,10 +13,10 @@ test "a new litter replaces the game, and its marks" {
   tab = open_tab("/")
   choose(tab, "Ada")
   tab.click("Cross out Elm")
-  playing.start(tab, "Moor", 5)
+  start(tab, "Moor", 5)
   expect tab.is_visible("Moor, litter 5") and tab.is_visible("Visit 1 of 3")
   expect names(tab, ".tree") == ["Cicely", "Sage", "Bram", "Pearl", "Lark", "Cob"]
-  playing.start(tab, "Meadow", 161)
+  start(tab, "Meadow", 161)
   expect names(tab, ".vacancy") == [] and names(tab, ".crossed-out") == []
 }
 
@@ -56,7 +58,7 @@ test "once a game has been played, repeating the key that opens a dialog never c
   key = each("enter", "space")
   tab = open_tab("/")
   for game in moments(Game(:meadow, 161))[1..] {
-    tab.store(:local, "game", json.encode(game))
+    store_game(tab, game)
     for opener in ["New litter", "Field guide", "Meet another litter"] {
       if opener == "Meet another litter" and game.stage != :finished { continue }
 
@@ -92,14 +94,13 @@ test "the album offers a harder litter, and the next album starts from its first
   expect tab.is_checked("Moor")
   tab.click("Cancel")
 
-  playing.play_through(tab, :mountain, 7)
+  play_through(tab, :mountain, 7)
   expect tab.is_visible("Page 1 of 5") and tab.is_visible("Pause")
   expect tab.count(css(".tree .place")) == 22
 }
 
 test "during a game, the dialog opens on that game's level" {
-  tab = open_tab("/")
-  playing.start(tab, "Moor", 3)
+  tab = open_litter("Moor", 3)
   tab.click("New litter")
   expect tab.is_checked("Moor")
 }

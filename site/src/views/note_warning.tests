@@ -1,6 +1,8 @@
 // The warning before a new litter erases crosses and pencil marks.
 import test_tabs { BrowserTab, css, open_tab }
-import ../playing { choose, marks, names, pencil, propose, sleep_through, two_browsers }
+import ../playing {
+  choose, marks, names, pass_on, pencil, propose, sleep_through, start, two_browsers,
+}
 
 with test_tabs
 
@@ -67,7 +69,7 @@ type Deed = cross | mark | remove_the_last | restart_and_cross | restart_and_mar
 type Timing = heard_before | missed_before | heard_after | missed_after
 
 fn carry_out(tab: BrowserTab, deed: Deed) {
-  if deed is :restart_and_cross | :restart_and_mark { playing.start(tab, "Meadow", 161) }
+  if deed is :restart_and_cross | :restart_and_mark { start(tab, "Meadow", 161) }
   match deed {
     :cross | :restart_and_cross => tab.click("Cross out Bess")
     :mark | :restart_and_mark => pencil(tab, "Ada", :horns, "horned")
@@ -80,15 +82,15 @@ test "whatever a tab has heard or missed, its press erases notes only under the 
   (deed, timing, is_linked) = (each(Deed.all), each(Timing.all), each(true, false))
   (tab, other) = two_browsers()
   if deed == :remove_the_last { other.click("Cross out Elm") }
-  playing.pass_on(tab, other, true)
+  pass_on(tab, other, true)
   carry_out(other, deed)
   at_stake = notes(other)
 
   is_before = timing is :heard_before | :missed_before
   is_heard = timing is :heard_before | :heard_after
-  if is_before { playing.pass_on(tab, other, is_heard) }
+  if is_before { pass_on(tab, other, is_heard) }
   if is_linked { tab.visit("/?level=moor&litter=54") } else { tab.click("New litter") }
-  if not is_before { playing.pass_on(tab, other, is_heard) }
+  if not is_before { pass_on(tab, other, is_heard) }
 
   // A tab that has missed the start of a game only learns of that at its press.
   if is_heard or (is_before and deed is :cross | :mark | :remove_the_last) {

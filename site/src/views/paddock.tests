@@ -1,5 +1,5 @@
 import test_tabs { css, open_tab }
-import ../playing { beads, names, propose, tend }
+import ../playing { beads, names, open_litter, pass_fair, propose, tend }
 
 with test_tabs
 
@@ -27,8 +27,7 @@ test "each chore makes the pair younger, and uncovers one gene" {
 
 test "the next fair has to pay the heir's debts, and its littermates'" {
   tab = open_tab("/")
-  propose(tab, "Holly", "Bram")
-  tend(tab)
+  pass_fair(tab, "Holly", "Bram")
   expect tab.is_visible("Visit 2 of 2") and tab.is_focused(css("#stage"))
   expect names(tab, ".waiting") == ["Holly", "Flint", "Hugo"] and names(tab, ".vacancy") == []
   expect tab.texts(css("[data-gene=spots] .debt"))
@@ -44,8 +43,7 @@ test "the next fair has to pay the heir's debts, and its littermates'" {
 
 test "a pair that fits the kits is still refused if the founders couldn't have had the heir" {
   tab = open_tab("/")
-  propose(tab, "Holly", "Bram")
-  tend(tab)
+  pass_fair(tab, "Holly", "Bram")
   propose(tab, "Effie", "Cob")
   expect tab.texts(css(".objection")) == [
     "Horns: Cob would be the founders' son, and would have to be pure horned. "
@@ -54,10 +52,8 @@ test "a pair that fits the kits is still refused if the founders couldn't have h
 }
 
 test "a gene that wasn't tended keeps its debt, and the ledger warns of it" {
-  tab = open_tab("/")
-  playing.start(tab, "Moor", 5)
-  propose(tab, "Una", "Dill")
-  tend(tab)
+  tab = open_litter("Moor", 5)
+  pass_fair(tab, "Una", "Dill")
 
   // Nettle is horned, so hornless Ash hides that, but nobody rubs his brow.
   propose(tab, "Tansy", "Ash")
@@ -71,10 +67,8 @@ test "a gene that wasn't tended keeps its debt, and the ledger warns of it" {
 }
 
 test "a gene that was tended gets no warning, even if it's still open" {
-  tab = open_tab("/")
-  playing.start(tab, "Moor", 5)
-  propose(tab, "Una", "Dill")
-  tend(tab)
+  tab = open_litter("Moor", 5)
+  pass_fair(tab, "Una", "Dill")
   expect beads(tab, ".tree", "Una")[0] == "Spots: spotted, and may hide plain"
   expect tab.count(css(".unchecked")) == 0
 }

@@ -1,6 +1,9 @@
 // Penciling a copy into a bead, in the pens and in the tree.
 import test_tabs { css, open_tab }
-import ../playing { beads, choose, marks, names, offer, pencil, propose, saved_game, start, tend }
+import ../playing {
+  beads, choose, finish_first_puzzle, marks, names, offer, open_litter, open_phone, pass_fair,
+  pencil, play_on, propose, saved_game, start, tend,
+}
 
 with test_tabs
 
@@ -40,10 +43,7 @@ test "the keyboard can pencil a bead, and still choose an animal" {
 
 test "a finger can pencil a bead on a phone, and still choose an animal" {
   set_time_limit(2m)
-  tab = test_tabs.open_blank_tab()
-  tab.add_touch_screen()
-  tab.resize(390, 844)
-  tab.visit("/")
+  tab = open_phone(390, 844)
   start(tab, "Mountain", 161)
   tab.tap("Pencil Dill's coat")
   expect tab.bounding_boxes(css("[role=menu] button")).all(item => item.height >= 36.0)
@@ -72,9 +72,8 @@ test "a wrong guess lasts until a chore settles it, and leaves no trace on the g
   tab.click("Rub their brows")
   tab.click(css(".onward"))
   pencil(tab, "Effie", :horns, "horned")
-  propose(tab, "Effie", "Colt")
-  tend(tab)
-  playing.finish_first_puzzle(unmarked)
+  pass_fair(tab, "Effie", "Colt")
+  finish_first_puzzle(unmarked)
   expect tab.screen() == unmarked.screen() and saved_game(tab) == saved_game(unmarked)
   expect tab.count(css(".penciled, .gene button")) == 0
 
@@ -85,8 +84,7 @@ test "a wrong guess lasts until a chore settles it, and leaves no trace on the g
 }
 
 test "a chore keeps a mark that it leaves open, and rubs out one that it settles or rules out" {
-  tab = open_tab("/")
-  start(tab, "Mountain", 161)
+  tab = open_litter("Mountain", 161)
   expect offer(tab, "Bryony", :coat) == ["rust", "honey", "snow"]
   expect offer(tab, "Dill", :coat) == ["ink", "rust", "honey", "snow"]
   expect offer(tab, "Dill", :ears) == []
@@ -107,15 +105,13 @@ test "a chore keeps a mark that it leaves open, and rubs out one that it settles
   pencil(tab, "Dill", :coat, "snow", within: ".tree")
   expect marks(tab, ".tree") == ["Bryony honey", "Dill plain", "Dill snow"]
 
-  playing.play_on(tab, saved_game(tab))
+  play_on(tab, saved_game(tab))
   expect tab.is_visible("The family album") and tab.count(css(".penciled, .gene button")) == 0
 }
 
 test "the ledger mentions an unchecked heir's mark, and never counts it" {
-  tab = open_tab("/")
-  start(tab, "Mountain", 161)
-  propose(tab, "Bryony", "Dill")
-  tend(tab, "Part their wool", "Whistle to them")
+  tab = open_litter("Mountain", 161)
+  pass_fair(tab, "Bryony", "Dill", "Part their wool", "Whistle to them")
   lines = tab.texts(css(".ledger li"))
   pencil(tab, "Dill", :coat, "snow", within: ".tree")
   pencil(tab, "Bryony", :horns, "horned", within: ".tree")
@@ -134,8 +130,7 @@ test "whatever is penciled, a refusal gives the same reason" {
   is_moor = each(false, true)
   if is_moor {
     start(tab, "Moor", 54)
-    propose(tab, "Edie", "Tam")
-    tend(tab)
+    pass_fair(tab, "Edie", "Tam")
   } else {
     start(tab, "Mountain", 3)
   }

@@ -1,13 +1,13 @@
 import test_tabs { BrowserTab, css, open_tab }
-import ../playing { choose, drawn_beads, marks, names, offer, pencil, propose, start, tend }
+import ../playing {
+  choose, choose_pair, drawn_beads, marks, names, offer, open_litter, pass_fair, pass_on, pencil,
+  start, two_browsers,
+}
 
 with test_tabs
 
 fn open_squares(tab: BrowserTab, doe: Str, buck: Str) {
-  for name in [doe, buck] {
-    if not names(tab, ".vacancy").has(name) { choose(tab, name) }
-  }
-
+  choose_pair(tab, doe, buck)
   tab.click("Squares")
 }
 
@@ -86,8 +86,7 @@ test "a square is the same for a pair that's been refused, and never says that a
 }
 
 test "the Mountain's squares rank the coats, and tell daughters from sons" {
-  tab = open_tab("/")
-  start(tab, "Mountain", 161)
+  tab = open_litter("Mountain", 161)
   open_squares(tab, "Bryony", "Dill")
   tab.click("Coat")
   expect offer(tab, "Bryony", :coat, within: ".square") == ["rust", "honey", "snow"]
@@ -107,11 +106,9 @@ test "the Mountain's squares rank the coats, and tell daughters from sons" {
 }
 
 test "the heir stands beside the square, with its mark and its findings" {
-  tab = open_tab("/")
-  start(tab, "Mountain", 161)
+  tab = open_litter("Mountain", 161)
   pencil(tab, "Dill", :spots, "plain")
-  propose(tab, "Bryony", "Dill")
-  tend(tab, "Part their wool", "Whistle to them")
+  pass_fair(tab, "Bryony", "Dill", "Part their wool", "Whistle to them")
   open_squares(tab, "Yarrow", "Linus")
   expect kits(tab) == ["Dill spotted plain", "Monty spotted ?", "Lark plain plain"]
   expect tab.count(css(".squares .kits [data-name=Dill] .penciled")) == 1
@@ -121,14 +118,14 @@ test "the heir stands beside the square, with its mark and its findings" {
 }
 
 test "the squares close when another tab has moved on, and stay closed for the next pair" {
-  (sleeper, awake) = playing.two_browsers()
+  (sleeper, awake) = two_browsers()
   start(awake, "Mountain", 161)
-  playing.pass_on(sleeper, awake, true)
+  pass_on(sleeper, awake, true)
   open_squares(sleeper, "Mabel", "Pip")
   sleeper.click("Ears")
   start(awake, "Meadow", 161)
   is_heard = each(true, false)
-  playing.pass_on(sleeper, awake, is_heard)
+  pass_on(sleeper, awake, is_heard)
   if not is_heard { pencil(sleeper, "Mabel", :ears, "lop", within: ".square") }
   for name in ["Holly", "Bram"] { choose(sleeper, name) }
   expect sleeper.count(css("dialog")) == 0 and marks(sleeper, ".pen") == []

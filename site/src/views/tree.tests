@@ -1,5 +1,5 @@
-import test_tabs { BrowserTab, css, open_tab }
-import ../playing { drawn_pair, finish_first_puzzle, propose }
+import test_tabs { BrowserTab, css, open_tab, wait }
+import ../playing { choose, drawn_pair, finish_first_puzzle, open_litter, pass_fair, propose }
 
 with test_tabs
 
@@ -27,8 +27,7 @@ test "an heir stands beside its littermates, and its mate on the outside" {
 }
 
 test "each generation is named for what it is to the first litter" {
-  tab = open_tab("/")
-  playing.start(tab, "Mountain", 7)
+  tab = open_litter("Mountain", 7)
   expect tab.texts(css(".caption b")) == [
     "The founders",
     "The great-great-grandparents",
@@ -40,8 +39,7 @@ test "each generation is named for what it is to the first litter" {
 }
 
 test "the bead that shows is on top, and a debt of either of two coats is drawn as both" {
-  tab = open_tab("/")
-  playing.start(tab, "Moor", 6)
+  tab = open_litter("Moor", 6)
   expect drawn_pair(tab, "Nettle", :coat) == ["ink", "rust"]
 
   // Sorrel is honey, so each ink parent hides honey or snow.
@@ -54,12 +52,10 @@ test "the bead that shows is on top, and a debt of either of two coats is drawn 
 // The founders' frame is the thickest, at 3 pixels, and a ring adds 2 to its bead.
 test "five beads and their rings stand clear of every card's frame" {
   set_time_limit(2m)
-  tab = open_tab("/")
-  playing.start(tab, "Mountain", 161)
-  propose(tab, "Bryony", "Dill")
-  playing.tend(tab, "Part their wool", "Whistle to them")
-  for name in ["Yarrow", "Linus"] { playing.choose(tab, name) }
-  test_tabs.wait(1s)
+  tab = open_litter("Mountain", 161)
+  pass_fair(tab, "Bryony", "Dill", "Part their wool", "Whistle to them")
+  for name in ["Yarrow", "Linus"] { choose(tab, name) }
+  wait(1s)
 
   for width in [360, 390, 960, 1280] {
     tab.resize(width, 800)
