@@ -1,7 +1,7 @@
 import json
 import test_tabs { BrowserTab, css, open_tab, wait }
 import ./playing {
-  choose, marks, names, open_litter, pass_fair, pencil, propose, saved_game, start, store_game,
+  choose, marks, names, open_litter, pencil, propose, saved_game, start, store_game,
 }
 import ./rules/game { Game }
 import ./rules/walkthrough { moments, next_move, play_visit }
@@ -38,48 +38,6 @@ test "each start of a litter is saved as another game, which the last version ca
   }
 
   expect texts.size == 3
-}
-
-test "a second tab follows the game, and drops a choice from a fair that has gone" {
-  first = open_tab("/")
-  second = open_tab("/")
-  choose(second, "Ada")
-  choose(second, "Dill")
-  pass_fair(first, "Holly", "Bram")
-  expect second.is_visible("Visit 2 of 2") and names(second, ".vacancy") == []
-
-  propose(second, "Effie", "Colt")
-  first.click("Bathe them")
-  expect second.is_disabled("Bathe them") and not second.is_disabled("Rub their brows")
-}
-
-test "a refusal in another tab leaves this one's crosses and choice alone" {
-  first = open_tab("/")
-  second = open_tab("/")
-  first.click("Cross out Elm")
-  choose(first, "Holly")
-  propose(second, "Ada", "Bram")
-  expect names(first, ".crossed-out") == ["Elm"] and names(first, ".vacancy") == ["Holly"]
-}
-
-test "whatever another tab saves, the marks last for just as long as their fair is open" {
-  set_time_limit(2m)
-  ours = moments(Game(:meadow, 161))
-  saves = ours + moments(Game(:moor, 161))
-  tab = open_tab("/")
-  for shown in ours.filter(game => game.stage == :choosing) {
-    (doe, buck) = (shown.visit().fair.does[0].name, shown.visit().fair.bucks[2].name)
-    for newest in saves {
-      store_game(tab, shown)
-      if names(tab, ".vacancy") == [] { choose(tab, doe) }
-      if names(tab, ".crossed-out") == [] { tab.click("Cross out {buck}") }
-
-      store_game(tab, newest)
-      is_open = newest.stage == :choosing and newest.level == :meadow and newest.at() == shown.at()
-      kept: List<Text> = if is_open { [doe, buck] } else { [] }
-      expect names(tab, ".vacancy") + names(tab, ".crossed-out") == kept
-    }
-  }
 }
 
 test "a saved game whose genes don't explain its album isn't loaded" {

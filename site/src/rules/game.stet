@@ -63,7 +63,7 @@ pub type Game {
   // Every card shows just the genes of this level, and is one that an animal could really have.
   claim every generation in @album { generation.is_dealt_for(@level) }
   claim every visit in @visits { visit.fair.is_dealt_for(@level) }
-  // The pair that the fair was stocked with isn't marked as refused, which would bar the way on.
+  // The pair that the fair was stocked with isn't listed as refused, which would bar the way on.
   claim @stage != :choosing or every pick in @visits[@visits.size - 1].refused {
     not @visits[@visits.size - 1].fair.is_answer(pick, @pedigree, @visits.size - 1)
   }
@@ -174,7 +174,7 @@ pub fn Game.propose(edit self, pick: Pick) -> ignorable Bool {
 
   claim if not result { @album == earlier.album and @stage == earlier.stage }
 
-  // A pair from the fair is marked as refused only when it is, and an accepted one costs no ribbon.
+  // A pair from the fair is listed as refused only when it is, and an accepted one costs no ribbon.
   claim @visits.size == earlier.visits.size
   claim if result or offered is none { @visits == earlier.visits }
   claim if not result and offered is not none {

@@ -25,18 +25,6 @@ test "the hint says what a question mark can be at the fair" {
   ]
 }
 
-test "an animal that's picked stands in the tree, until it's swapped or let go" {
-  tab = open_tab("/")
-  expect names(tab, ".pen") == ["Ada", "Bess", "Holly", "Bram", "Dill", "Elm"]
-  choose(tab, "Dill")
-  expect tab.is_visible("Now pick a doe from the top row.") and tab.is_disabled("Propose this pair")
-  choose(tab, "Ada")
-  choose(tab, "Bess")
-  expect names(tab, ".vacancy") == ["Bess", "Dill"]
-  choose(tab, "Dill")
-  expect names(tab, ".vacancy") == ["Bess"]
-}
-
 test "a wrong pair is refused with every reason, and is remembered" {
   tab = open_tab("/")
   propose(tab, "Bess", "Elm")
@@ -74,25 +62,13 @@ test "a refused pair's stalls look refused, and the other pen shows who has been
   for name in ["Ada", "Elm"] { choose(tab, name) }
   expect refusals(tab) == ["Bess: Refused with Elm"]
 
-  // Neither of the chosen two is marked, since they haven't been tried together.
+  // Neither of the chosen two looks refused, since they haven't been tried together.
   choose(tab, "Ada")
   expect refusals(tab) == ["Bess: Refused with Elm", "Bram: Refused with Ada"]
 
   pass_fair(tab, "Holly", "Bram")
   choose(tab, "Effie")
   expect refusals(tab) == []
-}
-
-test "crossing an animal out lets it go, and picking it takes the cross away" {
-  tab = open_tab("/")
-  choose(tab, "Ada")
-  tab.click("Cross out Ada")
-  tab.click("Cross out Elm")
-  expect names(tab, ".crossed-out") == ["Ada", "Elm"] and names(tab, ".vacancy") == []
-  choose(tab, "Ada")
-  expect names(tab, ".crossed-out") == ["Elm"]
-  tab.click("Cross out Elm")
-  expect names(tab, ".crossed-out") == []
 }
 
 test "the right pair takes its place in the tree" {

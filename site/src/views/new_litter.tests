@@ -9,7 +9,7 @@ with test_tabs
 
 const warning = "This replaces the game that you're playing."
 
-test "a new litter replaces the game, and its marks" {
+test "a new litter replaces the game, and drops its crosses and choices" {
   tab = open_tab("/")
   choose(tab, "Ada")
   tab.click("Cross out Elm")

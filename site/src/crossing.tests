@@ -1,3 +1,4 @@
+// Crossing out, and what becomes of the crosses through reloads, other tabs and damage.
 import random { Rng }
 import test_tabs { BrowserTab, css, open_tab }
 import ./playing {
@@ -10,6 +11,18 @@ with test_tabs
 fn crossed(tab: BrowserTab) -> Text { names(tab, ".crossed-out").join(" ") }
 
 fn chosen(tab: BrowserTab) -> Text { names(tab, ".vacancy").join(" ") }
+
+test "crossing an animal out lets it go, and picking it takes the cross away" {
+  tab = open_tab("/")
+  choose(tab, "Ada")
+  tab.click("Cross out Ada")
+  tab.click("Cross out Elm")
+  expect names(tab, ".crossed-out") == ["Ada", "Elm"] and names(tab, ".vacancy") == []
+  choose(tab, "Ada")
+  expect names(tab, ".crossed-out") == ["Elm"]
+  tab.click("Cross out Elm")
+  expect names(tab, ".crossed-out") == []
+}
 
 test "crosses come back after a reload, until the litter is started again" {
   tab = open_tab("/")
@@ -76,7 +89,7 @@ test "a cross at the first fair changes nothing at the second" {
   expect sleeper.is_visible("Visit 2 of 2") and crossed(sleeper) == "Una"
 }
 
-test "nothing that's marked in an earlier try at a litter changes the crosses of the next" {
+test "no cross or choice in an earlier try at a litter changes the crosses of the next" {
   (sleeper, awake) = two_browsers()
   sleeper.click("Cross out Elm")
   start(awake, "Meadow", 161)
@@ -149,8 +162,8 @@ test "a cross doesn't take a tab that can't save back to its last saved game" {
 }
 
 type Stall = Int where 0 <= it < 6
-type Mark = cross(Stall) | choose(Stall)
-type Step = mark(Mark) | refuse | go_on | restart | reload
+type Press = cross(Stall) | choose(Stall)
+type Step = press(Press) | refuse | go_on | restart | reload
 
 // The rules for crosses in Meadow 161. `closed` counts the fairs that have closed, in any game.
 data Model { visit: Size = 0, closed: Int = 0, crossed: List<Text> = [] }
@@ -168,8 +181,9 @@ fn Model.set(edit self, name: Str, is_crossed: Bool) {
   if is_crossed { @crossed.push(name) }
 }
 
-// Marks an animal in a tab that shows `seen`. That only counts if its fair is still the open one.
-fn mark(tab: BrowserTab, how: Mark, seen: Model, edit model: Model) {
+// Crosses out or chooses an animal in a tab that shows `seen`. That only counts if its fair is
+// still the open one.
+fn press(tab: BrowserTab, how: Press, seen: Model, edit model: Model) {
   save = tab.stored(:local, "game")
   (name, is_crossed) = match how {
     :cross(stall) => (seen.name(stall), not seen.crossed.has(seen.name(stall)))
@@ -183,7 +197,7 @@ fn mark(tab: BrowserTab, how: Mark, seen: Model, edit model: Model) {
 
 fn take_step(tab: BrowserTab, step: Step, edit model: Model) {
   match step {
-    :mark(how) => mark(tab, how, copy model, edit model)
+    :press(how) => press(tab, how, copy model, edit model)
     :refuse => {
       propose(tab, model.name(0), model.name(3))
       for stall in [0, 3] { model.set(model.name(stall), false) }
@@ -203,14 +217,14 @@ fn take_step(tab: BrowserTab, step: Step, edit model: Model) {
   expect names(tab, ".vacancy").all(name => not model.crossed.has(name))
 }
 
-fn any_mark(edit rng: Rng) -> Mark {
+fn any_press(edit rng: Rng) -> Press {
   if rng.chance(0.7) { :cross(rng.below(6)) } else { :choose(rng.below(6)) }
 }
 
 fn any_steps(edit rng: Rng) -> List<Step> {
   others: List<Step> = [:refuse, :go_on, :restart, :reload]
   List.filled_by(4, _ => {
-    if rng.chance(0.6) { Step.mark(any_mark(edit rng)) } else { others[rng.below(others.size)] }
+    if rng.chance(0.6) { Step.press(any_press(edit rng)) } else { others[rng.below(others.size)] }
   })
 }
 
@@ -228,7 +242,7 @@ test "whatever a tab has heard and missed, the crosses are the model's, and leav
   seen = copy model
   for step in any_steps(edit rng) { take_step(awake, step, edit model) }
   sleep_through(sleeper, awake)
-  mark(sleeper, any_mark(edit rng), seen, edit model)
+  press(sleeper, any_press(edit rng), seen, edit model)
   sleeper.reload()
   expect crossed(sleeper) == model.shown()
 }
