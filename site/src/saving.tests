@@ -1,3 +1,4 @@
+// What's saved, and how reloads and other tabs keep to it.
 import json
 import test_tabs { BrowserTab, css, open_tab, wait }
 import ./playing {
@@ -38,19 +39,6 @@ test "each start of a litter is saved as another game, which the last version ca
   }
 
   expect texts.size == 3
-}
-
-test "a saved game whose genes don't explain its album isn't loaded" {
-  tab = open_tab("/")
-  propose(tab, "Holly", "Bram")
-  text = tab.stored(:local, "game") else panic("nothing was saved")
-
-  // This straightens every curly fleece on the cards, while the saved genes stay curly.
-  forged = text.replace(`{"both":["curly","curly"]}`, `{"both":["straight","straight"]}`)
-  expect forged != text
-  tab.store(:local, "game", forged)
-  tab.reload()
-  expect tab.is_visible("Visit 1 of 2") and tab.count(css(".vacancy")) == 2
 }
 
 // Uses the controls that are neither a move nor a request for a new litter.

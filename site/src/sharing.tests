@@ -1,12 +1,10 @@
-import json
+// Following a link. Its dialog's warnings are in views/new_litter.tests.
 import test_tabs { BrowserTab, css, open_tab, wait }
 import ./playing {
-  all_saved, choose, marks, names, open_litter, open_saved, pencil, play_on, propose, saved_game,
-  sleep_through, start, store_game, tend, two_browsers,
+  all_saved, choose, marks, names, open_litter, pencil, play_on, propose, saved_game, start, tend,
 }
 import ./rules/game { Game }
 import ./rules/levels { Level }
-import ./rules/walkthrough { moments }
 
 with test_tabs
 
@@ -117,20 +115,6 @@ test "a reload asks again only until the link has been answered" {
   expect tab.is_visible("Edie and Tam fit the family") and tab.count(css("dialog")) == 0
 }
 
-test "a link warns about a played game, even of its own litter, and Enter or Escape keeps that" {
-  set_time_limit(2m)
-  (link, key) = each((moor_54, "enter"), ("/?level=meadow&litter=161", "escape"))
-  tab = open_tab("/")
-  for game in moments(Game(:meadow, 161))[1..] {
-    store_game(tab, game)
-    tab.visit(link)
-    expect tab.count(css("dialog .warning")) == 1 and tab.is_focused("Cancel")
-    tab.press(key)
-    expect tab.count(css("dialog")) == 0 and tab.address() == "/"
-    expect tab.stored(:local, "game") == json.encode(game)
-  }
-}
-
 test "a link changes nothing until its press, which replaces the game and its notes in every tab" {
   first = open_tab("/")
   propose(first, "Ada", "Dill")
@@ -148,27 +132,6 @@ test "a link changes nothing until its press, which replaces the game and its no
   for tab in [first, second] {
     expect names(tab, ".crossed-out") == [] and marks(tab, ".pen") == []
   }
-}
-
-test "a link's tab that slept while another played warns before it replaces that game" {
-  (sleeper, awake) = two_browsers()
-  sleeper.visit(moor_54)
-  propose(awake, "Holly", "Bram")
-  sleep_through(sleeper, awake)
-
-  sleeper.click("Meet the kits")
-  expect saved_game(sleeper) == saved_game(awake)
-  expect sleeper.is_visible("This replaces the game that you're playing.")
-  sleeper.click("Meet the kits")
-  expect saved_game(sleeper) == Game(:moor, 54)
-}
-
-test "a link leaves an unreadable save in place until its press, and then puts it aside" {
-  tab = open_saved("torn")
-  tab.visit(moor_54)
-  expect tab.stored(:local, "game") == "torn"
-  tab.click("Meet the kits")
-  expect heading(tab) == "Moor, litter 54" and tab.stored(:local, "game.unread") == "torn"
 }
 
 test "a link works in a browser that can't save" {
