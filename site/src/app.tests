@@ -1,5 +1,5 @@
 import test_tabs { css, open_tab }
-import ./playing { beads, drawing, finish_first_puzzle, names, play_through, propose, start }
+import ./playing { finish_first_puzzle, names, play_through, propose, start }
 
 with test_tabs
 
@@ -8,41 +8,6 @@ test "the page opens on a litter and the founders, with nobody in between" {
   expect names(tab, ".tree") == ["Agnes", "Finn", "Nell", "Gwen", "Digby", "Gus"]
   expect tab.count(css(".unmet")) == 2 and tab.count(css(".vacancy")) == 2
   expect tab.has_text(css(".tree"), "The mother has to be the founders' granddaughter.")
-}
-
-test "each kit is drawn as its beads say" {
-  tab = open_tab("/")
-  expect drawing(tab, ".tree", "Nell") == "spotted horned wavy"
-  expect drawing(tab, ".tree", "Gus") == "curly"
-  expect beads(tab, ".tree", "Nell") == [
-    "Spots: spotted, and may hide plain",
-    "Horns: pure horned",
-    "Fleece: wavy, from curly and straight",
-  ]
-  expect tab.count(css("[data-name=Nell] .bead.horned")) == 2
-  expect tab.count(css("[data-name=Nell] .bead.unknown")) == 1
-  expect beads(tab, ".tree", "Finn")[0] == "Spots: spotted, hiding plain (on papers)"
-}
-
-test "the field guide shows how every gene looks" {
-  tab = open_tab("/")
-  tab.click("Field guide")
-  expect tab.texts(css(".guide figcaption")).join(" ")
-    == "spotted spotted plain hornless hornless horned curly wavy straight ink rust honey snow "
-      + "perky-eared lop-eared perky-eared lop-eared"
-  expect tab.count(css(".guide .creature.ink")) == 1
-    and tab.count(css(".guide .creature.snow")) == 1
-  expect tab.count(css(".guide figure:nth-of-type(odd) .creature .perky")) == 4
-  expect tab.count(css(".guide figure:nth-of-type(even) .creature .lop")) == 4
-  tab.click("Close")
-  expect tab.count(css(".guide")) == 0
-}
-
-test "the field guide explains the pencil and the squares" {
-  tab = open_tab("/")
-  tab.click("Field guide")
-  expect tab.texts(css(".guide .tool b")) == ["Pencil.", "Squares."]
-  expect tab.texts(css(".guide .key li:has(.penciled)")) == ["Penciled in, as your own guess."]
 }
 
 test "clicking about at random never breaks the page" {

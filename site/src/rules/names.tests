@@ -1,7 +1,46 @@
-import ./game { Game }
+import json
+import ./game { Game, PuzzleNumber }
 import ./genes { Sex }
 import ./levels { Level }
-import ./walkthrough { play_visit, right_picks }
+import ./walkthrough { everyone, play_visit, right_picks }
+
+test "no two animals share a name" {
+  level = each(Level.all)
+  var game = Game(level, each(1, 2, 99_999))
+  for _ in 0..level.visits { play_visit(edit game) }
+  cards = everyone(game)
+  expect Set.of(cards.map(card => card.name)).size == cards.size
+}
+
+// The game as a version that named its animals in some other order would have saved it.
+fn named_otherwise(game: Game, seed: Int) -> Game {
+  (ours, theirs) = (Names(game.level, game.number, 0), Names(:meadow, seed, 0))
+  var text = json.encode(game).replace(`"name":"`, `"name":"was `)
+  for sex in Sex.all {
+    for place in 0..ours.does.size {
+      text = text.replace("\"was {ours.kit(sex, place)}\"", "\"{theirs.kit(sex, place)}\"")
+    }
+  }
+
+  json.decode<Game>(text)
+}
+
+test "however a saved game was named, nobody who arrives later takes a name from it" (
+  level: Level,
+  number: PuzzleNumber,
+  seed: PuzzleNumber,
+  saved_at: u8,
+) {
+  set_time_limit(2m)
+  var game = Game(level, number)
+  for _ in 0..Int(saved_at) % level.visits { play_visit(edit game) }
+  game = named_otherwise(game, seed)
+  seen = everyone(game)
+  while game.stage != :finished { play_visit(edit game) }
+  cards = everyone(game)
+  expect Set.of(cards.map(card => card.name)).size == cards.size
+  expect seen.all(card => cards.has(card))
+}
 
 // The names of the does, or of the bucks, who are in a pair that would be accepted.
 fn right_names(game: Game, sex: Sex) -> List<Text> {

@@ -1,10 +1,26 @@
 import test_tabs { BrowserTab, css, open_tab, wait }
-import ../playing { choose, drawn_pair, finish_first_puzzle, open_litter, pass_fair, propose }
+import ../playing {
+  beads, choose, drawing, drawn_pair, finish_first_puzzle, open_litter, pass_fair, propose,
+}
 
 with test_tabs
 
 fn branches(tab: BrowserTab, row: Int) -> Text? {
   tab.attribute(css(".branches:nth-of-type({row}) path"), "d")
+}
+
+test "each kit is drawn as its beads say" {
+  tab = open_tab("/")
+  expect drawing(tab, ".tree", "Nell") == "spotted horned wavy"
+  expect drawing(tab, ".tree", "Gus") == "curly"
+  expect beads(tab, ".tree", "Nell") == [
+    "Spots: spotted, and may hide plain",
+    "Horns: pure horned",
+    "Fleece: wavy, from curly and straight",
+  ]
+  expect tab.count(css("[data-name=Nell] .bead.horned")) == 2
+  expect tab.count(css("[data-name=Nell] .bead.unknown")) == 1
+  expect beads(tab, ".tree", "Finn")[0] == "Spots: spotted, hiding plain (on papers)"
 }
 
 test "the branches run from each couple to their own kits" {

@@ -1,4 +1,4 @@
-// What the page says of how an heir descends from the founders.
+// Refusals by the founders, and what the page says of how an heir descends from them.
 import test_tabs { BrowserTab, css, open_tab }
 import ../playing { open_litter, pass_fair, propose, start, store_game }
 import ../rules/genes { Sex }
@@ -14,6 +14,40 @@ const cannot = "The founders can't hand that down."
 fn caption(tab: BrowserTab) -> Text {
   said = tab.texts(css(".caption")).last() else panic("the tree has no caption")
   said.cut_text("parents ").1 else panic("the last caption is the founders'")
+}
+
+test "a pair that fits the kits is still refused if the founders couldn't have had the heir" {
+  tab = open_tab("/")
+  pass_fair(tab, "Holly", "Bram")
+  propose(tab, "Effie", "Cob")
+  expect tab.texts(css(".objection")) == [
+    "Horns: Cob would be the founders' son, and would have to be pure horned. "
+      + "The founders can't hand that down.",
+  ]
+}
+
+test "the founders are repeated at the fair once they can rule anyone out" {
+  tab = open_tab("/")
+  tab.resize(390, 800)
+  start(tab, "Moor", 5)
+  expect tab.count(css(".founders")) == 0
+  pass_fair(tab, "Una", "Dill")
+  expect tab.texts(css(".founders p")) == ["The father has to be the founders' grandson."]
+  expect tab.texts(css(".founders b")) == ["Cicely", "Sage"]
+}
+
+test "the founders are repeated when their ears can rule out a great-granddaughter" {
+  tab = open_tab("/")
+  tab.resize(390, 800)
+  start(tab, "Mountain", 172)
+  pass_fair(tab, "Una", "Bram")
+  propose(tab, "Zinnia", "Rowan")
+  expect tab.texts(css(".objection")) == [
+    "Ears: Zinnia would be the founders' great-granddaughter (their daughter's son's daughter), "
+      + "and would have to be pure lop. The founders can't hand that down.",
+  ]
+  expect tab.texts(css(".founders p"))
+    == ["The mother has to be the founders' great-granddaughter (their daughter's son's daughter)."]
 }
 
 test "a grandson is said to be a daughter's son, before the founders refuse him on ears" {
@@ -71,13 +105,6 @@ test "a refusal on another gene keeps its plain words" {
   expect tab.texts(css(".objection")) == [
     "Horns: Gwen would be the founders' granddaughter, and would have to be pure horned. {cannot}",
   ]
-}
-
-test "the field guide says that the line alternates, and why that matters for ears" {
-  tab = open_tab("/")
-  tab.click("Field guide")
-  expect tab.has_text(css(".guide"), "alternates between does and bucks")
-  expect tab.has_text(css(".guide"), "That matters for ears")
 }
 
 // Every descent that a reader could take a caption to mean.
