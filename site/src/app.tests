@@ -1,5 +1,5 @@
 import test_tabs { css, open_tab }
-import ./playing { finish_first_puzzle, names, play_through, propose, start }
+import ./playing { beads, choose, finish_first_puzzle, names, play_through, propose, start }
 
 with test_tabs
 
@@ -8,6 +8,44 @@ test "the page opens on a litter and the founders, with nobody in between" {
   expect names(tab, ".tree") == ["Agnes", "Finn", "Nell", "Gwen", "Digby", "Gus"]
   expect tab.count(css(".unmet")) == 2 and tab.count(css(".vacancy")) == 2
   expect tab.has_text(css(".tree"), "The mother has to be the founders' granddaughter.")
+}
+
+test "the example in README.md plays just as it's shown" {
+  tab = open_tab("/")
+  expect tab.is_visible("Meadow, litter 161")
+  debts =
+    tab.texts(css(".ledger li .debt, .ledger li small")).chunks(2).map(line => line.join(": "))
+  expect debts.has("plain from both: Gus") and debts.has("horned from both: Nell")
+  expect debts.has("curly from one, straight from the other: Nell, Gwen")
+
+  (spotted, hornless) = ("spotted, and may hide plain", "hornless, and may hide horned")
+  (carrier, wavy) = ("hornless, hiding horned (on papers)", "wavy, from curly and straight")
+  for (name, spots, horns, fleece) in [
+    ("Ada", "pure spotted (on papers)", hornless, wavy),
+    ("Bess", "spotted, hiding plain (on papers)", hornless, "pure curly"),
+    ("Holly", spotted, carrier, wavy),
+    ("Bram", spotted, carrier, "pure curly"),
+    ("Dill", "pure spotted (on papers)", hornless, wavy),
+    ("Elm", "pure plain", "pure hornless (on papers)", "pure curly"),
+  ] {
+    expect beads(tab, ".pen", name) == ["Spots: {spots}", "Horns: {horns}", "Fleece: {fleece}"]
+  }
+
+  propose(tab, "Ada", "Bram")
+  expect tab.texts(css(".verdict p")) == [
+    "Ada and Bram can't be the parents.",
+    "Spots: Gus is plain, so his mother has to pass on plain. Ada can only give spotted.",
+  ]
+
+  choose(tab, "Holly")
+  tab.click("Propose this pair")
+  expect tab.is_visible("Holly and Bram fit the family")
+  tab.click("Bathe them")
+  expect tab.is_visible("Holly looks spotted, but has to be hiding plain.")
+  tab.click("Rub their brows")
+  tab.click("Tuck them in, and go to the next fair")
+  expect tab.texts(css("[data-gene=spots] li:first-child :is(.debt, small)"))
+    == ["spotted from one, plain from the other", "Holly"]
 }
 
 test "clicking about at random never breaks the page" {
